@@ -2,11 +2,19 @@
 
 pub module
 
+import ./core/blend
+import ./core/curve
 import ./core/fraction
 import ./core/rule
-
-pub type Denominator = fraction.Denominator
+import ./core/stencil
 
 pub type Fraction = fraction.Fraction
+pub type Denominator = fraction.Denominator
 pub type Rule = rule.Rule
 pub type RuleError = rule.RuleError
+
+pub trait Blendable = blend.Blendable
+pub type Curve<T: Blendable> = curve.Curve<T>
+pub type Sample<T: Blendable> = curve.Sample<T>
+pub type Influence = stencil.Influence
+pub type CurveError = curve.CurveError

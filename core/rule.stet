@@ -60,6 +60,14 @@ pub Rule is Shown {
   }
 }
 
+// Lists what one old point gives to each new point near it, in order along the chain. That's the
+// table's columns, from the last to the first.
+pub fn Rule.mask(self) -> List<Fraction> {
+  arity = @rows.size
+  width = @rows[0].size
+  List.filled_by(arity * width, at => @rows[at % arity][width - 1 - at / arity])
+}
+
 // Chaikin's rule, which cuts each corner a quarter of the way along its edges.
 pub fn Rule.chaikin() -> Rule { built_in("3/4 1/4; 1/4 3/4") }
 

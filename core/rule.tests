@@ -40,3 +40,8 @@ test "each refusal says what's wrong" {
   expect "{RuleError.uneven_row(1)}".contains("index 1 isn't as long")
   expect "{RuleError.sum_is_not_one(2)}".contains("index 2 don't sum to one")
 }
+
+test "the mask is the usual one from the textbooks" {
+  expect Rule.chaikin().mask().map(weight => "{weight}") == ["1/4", "3/4", "3/4", "1/4"]
+  expect Rule.cubic().mask().map(weight => "{weight}") == ["1/8", "1/2", "3/4", "1/2", "1/8", "0"]
+}

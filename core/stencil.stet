@@ -1,0 +1,82 @@
+// Follows one refined point back through the passes, to find how much of each original it holds.
+//
+// No point depends on which others were asked for, which is why a portion matches the whole.
+//
+// A *place* is a distance along the chain from its first point, in half steps of the pass at hand.
+// Half steps are needed because a rule such as Chaikin's puts its new points to either side of an
+// old one. Neighbors are always two places apart, so a pass's places are all even or all odd.
+
+import ./fraction { Fraction }
+import ./rule { Rule }
+
+// A rule's weights as floats. If the table's first column is at place `p`, then in the next pass
+// its first row makes the point at place `rows.size * p + shift`, and the other rows follow it.
+pub type Stencil { rows: List<List<F64>>, shift: Int }
+
+// One original point's share in a refined one.
+pub data Influence { point: Int, weight: F64 }
+
+// The shares of some neighboring points of one pass, the first of which is at place `first`.
+data Window { first: Int, weights: List<F64> }
+
+pub fn Stencil.new(rule: Rule) -> Stencil {
+  first_column = rule.rows.size * (rule.rows[0].size - 1)  // This is where it starts in the mask.
+  Stencil {
+    rows: rule.rows.map(row => row.map(Fraction.to_float)),
+    shift: 2 * first_column - doubled_center(rule),
+  }
+}
+
+// Says which weight of the mask falls on the old point itself, as twice its index. That's the
+// weight that copies the point, if just one row does so, and otherwise the middle of the mask.
+fn doubled_center(rule: Rule) -> Int {
+  mask = rule.mask()
+  var used = List<Int>(), copying = List<Int>()
+  for at, weight in mask {
+    if weight.numerator == 0 { continue }
+    used.push(at)
+    if rule.rows[at % rule.rows.size].count(other => other.numerator != 0) == 1 { copying.push(at) }
+  }
+
+  if copying is [only] { 2 * only } else { used[0] + used[used.size - 1] }
+}
+
+// Returns 1 if the places are odd after so many passes, and 0 if they're even.
+pub fn Stencil.parity(self, passes: Int) -> Int {
+  claim 0 <= result <= 1
+
+  if passes == 0 or @shift % 2 == 0 { return 0 }
+  if @rows.size % 2 == 0 or passes % 2 != 0 { 1 } else { 0 }
+}
+
+// Returns the originals that make up the point at `place`, in order along the chain. They're
+// numbered as if the chain went on forever in both directions.
+pub fn Stencil.trace(self, place: Int, passes: Size) -> List<Influence> {
+  var window = Window { first: place, weights: [1.0] }
+  for pass in reverse 0..passes { window = @step_back(window, @parity(pass)) }
+
+  var shares = List<Influence>()
+  for at, weight in window.weights {
+    if weight != 0.0 {
+      shares.push(Influence { point: window.first / 2 + at, weight })
+    }
+  }
+
+  shares
+}
+
+// Hands each share on to the points of the pass before, whose places have the given parity.
+fn Stencil.step_back(self, window: Window, parity: Int) -> Window {
+  arity = @rows.size
+  steps = (window.first - @shift - arity * parity) / 2
+  var row = steps.floor_mod(arity), start = 0
+  last_start = (row + window.weights.size - 1) / arity
+  var weights = List.filled(last_start + @rows[0].size, 0.0)
+  for share in window.weights {
+    for column, weight in @rows[row] { weights[start + column] += share * weight }
+    row += 1
+    if row == arity { (row, start) = (0, start + 1) }
+  }
+
+  Window { first: 2 * steps.floor_div(arity) + parity, weights }
+}

@@ -1,0 +1,77 @@
+// Examples that were worked out by hand.
+
+import subdivide { Curve, CurveError, Influence, Rule }
+
+fn values(curve: Curve<F64>) -> List<F64> { curve.all().map(sample => sample.value) }
+
+fn shares(curve: Curve<F64>, index: Int) -> List<(Int, F64)> {
+  curve.at(index).influences.map(share => (share.point, share.weight))
+}
+
+test "Chaikin's rule cuts each edge at its quarters" {
+  curve = Curve<F64>.closed([0.0, 4.0, 12.0], Rule.chaikin(), 1)
+  expect values(curve) == [1.0, 3.0, 6.0, 10.0, 9.0, 3.0]
+  expect curve.all().map(sample => sample.position) == [0.25, 0.75, 1.25, 1.75, 2.25, 2.75]
+}
+
+test "the cubic rule moves each point and adds the midpoints" {
+  curve = Curve<F64>.closed([0.0, 8.0, 16.0], Rule.cubic(), 1)
+  expect values(curve) == [3.0, 4.0, 8.0, 12.0, 13.0, 8.0]
+  expect curve.all().map(sample => sample.position) == [0.0, 0.5, 1.0, 1.5, 2.0, 2.5]
+}
+
+test "the four-point rule keeps each point" {
+  curve = Curve<F64>.closed([0.0, 16.0, 0.0, 0.0], Rule.four_point(), 1)
+  expect values(curve) == [0.0, 9.0, 16.0, 9.0, 0.0, -1.0, 0.0, -1.0]
+}
+
+test "a table gives the same curve whichever row it starts with, and however it's padded" {
+  (text, rule) = each(
+    ("1/4 3/4 0; 0 3/4 1/4", Rule.chaikin()),
+    ("0 0 3/4 1/4; 0 0 1/4 3/4", Rule.chaikin()),
+    ("1/2 1/2 0; 1/8 6/8 1/8", Rule.cubic()),
+    ("-1/16 9/16 9/16 -1/16; 0 0 1 0", Rule.four_point()),
+  )
+  points: List<F64> = [3.0, -1.0, 4.0, 1.0, 5.0]
+  expect Curve.closed(points, Rule.parse(text), 3).all() == Curve.closed(points, rule, 3).all()
+}
+
+test "a point lists the originals that it's blended from" {
+  curve = Curve<F64>.closed([0.0; 9].list(), Rule.chaikin(), 2)
+  expect shares(curve, 0) == [(8, 1.0 / 16.0), (0, 0.75), (1, 3.0 / 16.0)]
+  expect shares(curve, 5) == [(1, 0.625), (2, 0.375)]
+}
+
+test "a point that's met twice around a small loop is listed once" {
+  curve = Curve<F64>.closed([0.0; 3].list(), Rule.four_point(), 1)
+  expect shares(curve, 1) == [(2, -0.125), (0, 0.5625), (1, 0.5625)]
+}
+
+test "no passes leave the chain as it was, and an empty chain stays empty" {
+  expect values(Curve<F64>.closed([1.0, 2.0], Rule.chaikin(), 0)) == [1.0, 2.0]
+  expect Curve<F64>.closed([], Rule.chaikin(), 3).all().is_empty()
+}
+
+test "a portion of a curve that's too long to refine in full" {
+  curve = Curve<F64>.closed([0.0, 6.0, 0.0, 0.0], Rule.cubic(), 54)
+  expect curve.size == 1 << 56
+
+  // In the limit, the cubic rule takes 4/6 of a point and 1/6 of each neighbor.
+  expect curve.portion(1 << 54, (1 << 54) + 3).all(sample => (sample.value - 4.0).abs() < 1e-12)
+  expect (curve.at(curve.size - 1).value - 1.0).abs() < 1e-12
+  expect Curve<F64>.closed(
+    [0.0; 4].list(),
+    Rule.cubic(),
+    each(55, 62, 1 << 56),
+  ) fails :too_many_points
+}
+
+test "a point or a portion outside the curve is refused" {
+  curve = Curve<F64>.closed([0.0, 1.0], Rule.chaikin(), 1)
+  index = each(-1, 4, Int.min_value(), Int.max_value())
+  expect curve.at(index) fails :no_such_sample(index)
+  expect curve.portion(4, 4).is_empty()
+  expect curve.portion(-1, 2) fails :no_such_sample(-1)
+  expect curve.portion(0, 5) fails :no_such_sample(5)
+  expect curve.portion(3, 2) fails :no_such_sample(2)
+}
