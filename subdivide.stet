@@ -5,6 +5,7 @@ pub module
 import ./core/blend
 import ./core/curve
 import ./core/fraction
+import ./core/layout
 import ./core/rule
 import ./core/stencil
 
@@ -17,4 +18,4 @@ pub trait Blendable = blend.Blendable
 pub type Curve<T: Blendable> = curve.Curve<T>
 pub type Sample<T: Blendable> = curve.Sample<T>
 pub type Influence = stencil.Influence
-pub type CurveError = curve.CurveError
+pub type CurveError = layout.CurveError

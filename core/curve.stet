@@ -1,17 +1,11 @@
 // A chain of values under a rule. Its refined points are only worked out when they're asked for.
 
 import ./blend { Blendable }
+import ./layout { CurveError, Layout, Shape }
 import ./rule { Rule }
-import ./stencil { Influence, Stencil }
+import ./stencil { Influence, Span, Stencil }
 
-pub type Curve<T: Blendable> {
-  points: List<T>,
-  stencil: Stencil,
-  passes: Size,
-  per_edge: Int,
-  // The number of refined points.
-  pub readonly size: Size,
-}
+pub type Curve<T: Blendable> { points: List<T>, stencil: Stencil, passes: Size, layout: Layout }
 
 // A refined point.
 pub data Sample<T: Blendable> {
@@ -22,44 +16,66 @@ pub data Sample<T: Blendable> {
   influences: List<Influence>,
 }
 
-pub type CurveError = too_many_points | no_such_sample(Int)
-
-pub CurveError is Shown {
-  fn text(self) -> Text {
-    match self {
-      :too_many_points => "that many passes would make over 2^56 points"
-      :no_such_sample(index) => "the curve has no refined point {index}"
-    }
-  }
+// Makes a chain with two ends, which stay fixed. So does each point whose index is in `corners`.
+pub fn Curve.open(take points: List<T>, rule: Rule, passes: Size, corners: [Int] = []) -> Curve<T>
+    fails CurveError {
+  Curve.of_shape(:open, points, rule, passes, corners)
 }
 
 // Makes a loop, in which the last point is followed by the first.
-pub fn Curve.closed(take points: List<T>, rule: Rule, passes: Size) -> Curve<T> fails CurveError {
-  per_edge = rule.rows.size.checked_pow(passes) else fail :too_many_points
-  count = per_edge.checked_mul(points.size) else fail :too_many_points
-  size = Size.of(count) else fail :too_many_points
-  Curve { points, stencil: Stencil(rule), passes, per_edge, size }
+pub fn Curve.closed(take points: List<T>, rule: Rule, passes: Size, corners: [Int] = []) -> Curve<T>
+    fails CurveError {
+  Curve.of_shape(:closed, points, rule, passes, corners)
 }
+
+fn Curve.of_shape(
+  shape: Shape,
+  take points: List<T>,
+  rule: Rule,
+  passes: Size,
+  corners: [Int],
+) -> Curve<T> fails CurveError {
+  stencil = Stencil(rule)
+  per_edge = rule.rows.size.checked_pow(passes) else fail :too_many_points
+  if per_edge > Size.largest() { fail :too_many_points }
+  layout = Layout(shape, points.size, corners, per_edge, stencil.parity(passes))
+  Curve { points, stencil, passes, layout }
+}
+
+// The number of refined points.
+pub fn Curve.size(self) -> Size { @layout.size }
+
+// Returns the index of the first refined point that's at or after an original point. For a corner
+// or an end, that's the point itself.
+pub fn Curve.index_of(self, point: Int) -> Int fails CurveError { @layout.index_of(point) }
 
 // Refines just the one point.
 pub fn Curve.at(self, index: Int) -> Sample<T> fails CurveError {
-  if not (0 <= index < @size) { fail :no_such_sample(index) }
+  match @layout.locate(index) {
+    :corner(point) => Sample {
+      value: @points[point],
+      position: F64(point),
+      influences: [Influence { point, weight: 1.0 }],
+    }
+    :place(place, span) => @blend_at(place, span)
+  }
+}
 
-  place = 2 * index + @stencil.parity(@passes)
-  var shares = @stencil.trace(place, @passes)
+fn Curve.blend_at(self, place: Int, span: Span?) -> Sample<T> {
+  var shares = @stencil.trace(place, @passes, span)
   for edit share in shares { share.point = share.point.floor_mod(@points.size) }
 
   Sample {
     value: T.blend(shares.map(share => @points[share.point]), shares.map(share => share.weight)),
-    position: F64(place) / 2.0 / F64(@per_edge),
+    position: F64(place) / 2.0 / F64(@layout.per_edge),
     influences: merged(shares),
   }
 }
 
 // Refines the points from `from` up to but not including `to`, and no others.
 pub fn Curve.portion(self, from: Int, to: Int) -> List<Sample<T>> fails CurveError {
-  if not (0 <= from <= @size) { fail :no_such_sample(from) }
-  if not (from <= to <= @size) { fail :no_such_sample(to) }
+  if not (0 <= from <= @size()) { fail :no_such_sample(from) }
+  if not (from <= to <= @size()) { fail :no_such_sample(to) }
 
   var samples = List<Sample<T>>()
   for index in from..to { samples.push(@at(index)) }
@@ -67,7 +83,7 @@ pub fn Curve.portion(self, from: Int, to: Int) -> List<Sample<T>> fails CurveErr
 }
 
 // Refines every point.
-pub fn Curve.all(self) -> List<Sample<T>> fails CurveError { @portion(0, @size) }
+pub fn Curve.all(self) -> List<Sample<T>> fails CurveError { @portion(0, @size()) }
 
 // A rule can reach all the way around a small loop, and meet the same point again.
 fn merged(shares: [Influence]) -> List<Influence> {

@@ -16,8 +16,14 @@ pub type Stencil { rows: List<List<F64>>, shift: Int }
 // One original point's share in a refined one.
 pub data Influence { point: Int, weight: F64 }
 
+// The stretch from one corner to the next, as original points.
+pub data Span { from: Int, to: Int }
+
 // The shares of some neighboring points of one pass, the first of which is at place `first`.
 data Window { first: Int, weights: List<F64> }
+
+// The shares of a span's two corners, which are the same points in every pass.
+data CornerShares { start: F64 = 0.0, end: F64 = 0.0 }
 
 pub fn Stencil.new(rule: Rule) -> Stencil {
   first_column = rule.rows.size * (rule.rows[0].size - 1)  // This is where it starts in the mask.
@@ -51,17 +57,32 @@ pub fn Stencil.parity(self, passes: Int) -> Int {
 
 // Returns the originals that make up the point at `place`, in order along the chain. They're
 // numbered as if the chain went on forever in both directions.
-pub fn Stencil.trace(self, place: Int, passes: Size) -> List<Influence> {
-  var window = Window { first: place, weights: [1.0] }
-  for pass in reverse 0..passes { window = @step_back(window, @parity(pass)) }
-
-  var shares = List<Influence>()
-  for at, weight in window.weights {
-    if weight != 0.0 {
-      shares.push(Influence { point: window.first / 2 + at, weight })
+pub fn Stencil.trace(self, place: Int, passes: Size, span: Span?) -> List<Influence> {
+  var window = Window { first: place, weights: [1.0] }, corners = CornerShares {}
+  var places_per_edge = 2 * @rows.size.pow(passes)
+  for pass in reverse 0..passes {
+    if window.weights.is_empty() { break }  // The corners have taken it all.
+    window = @step_back(window, @parity(pass))
+    places_per_edge /= @rows.size
+    if span is some(ends) {
+      window.fold(ends.from * places_per_edge, ends.to * places_per_edge, edit corners)
     }
   }
 
+  var shares = List<Influence>()
+  if span is some(ends) {
+    shares.push(Influence { point: ends.from, weight: corners.start })
+  }
+
+  for at, weight in window.weights {
+    shares.push(Influence { point: window.first / 2 + at, weight })
+  }
+
+  if span is some(ends) {
+    shares.push(Influence { point: ends.to, weight: corners.end })
+  }
+
+  shares.retain(share => share.weight != 0.0)
   shares
 }
 
@@ -79,4 +100,36 @@ fn Stencil.step_back(self, window: Window, parity: Int) -> Window {
   }
 
   Window { first: 2 * steps.floor_div(arity) + parity, weights }
+}
+
+// Takes away every share that's at or beyond the corners at the places `start` and `end`.
+//
+// A point beyond a corner stands for the mirror image of one within: `2 * corner - within`. A rule
+// can reach past a short span's image too, so the images repeat, moving on by
+// `2 * (end corner - start corner)` with each lap.
+fn Window.fold(edit self, start: Int, end: Int, edit corners: CornerShares) {
+  last = @first + 2 * (@weights.size - 1)
+  if start < @first and last < end { return }
+
+  length = end - start
+  var within = List<(Int, F64)>()
+  for at, share in @weights {
+    distance = @first + 2 * at - start
+    laps = distance.floor_div(2 * length)
+    rest = distance.floor_mod(2 * length)
+    (offset, sign) = if rest > length { (2 * length - rest, -1) } else { (rest, 1) }
+    on_start = -2 * laps + if offset == 0 { 1 } else { 0 }
+    on_end = 2 * laps + (1 - sign) + if offset == length { 1 } else { 0 }
+    corners.start += share * F64(on_start)
+    corners.end += share * F64(on_end)
+    if 0 < offset < length { within.push((start + offset, share * F64(sign))) }
+  }
+
+  @weights.clear()
+  if within.min_by(((place, _)) => place) is some((place, _)) { @first = place }
+  for (place, share) in within {
+    at = (place - @first) / 2
+    @weights.grow_to(at + 1, 0.0)
+    @weights[at] += share
+  }
 }

@@ -54,11 +54,11 @@ test "no passes leave the chain as it was, and an empty chain stays empty" {
 
 test "a portion of a curve that's too long to refine in full" {
   curve = Curve<F64>.closed([0.0, 6.0, 0.0, 0.0], Rule.cubic(), 54)
-  expect curve.size == 1 << 56
+  expect curve.size() == 1 << 56
 
   // In the limit, the cubic rule takes 4/6 of a point and 1/6 of each neighbor.
   expect curve.portion(1 << 54, (1 << 54) + 3).all(sample => (sample.value - 4.0).abs() < 1e-12)
-  expect (curve.at(curve.size - 1).value - 1.0).abs() < 1e-12
+  expect (curve.at(curve.size() - 1).value - 1.0).abs() < 1e-12
   expect Curve<F64>.closed(
     [0.0; 4].list(),
     Rule.cubic(),
@@ -74,4 +74,58 @@ test "a point or a portion outside the curve is refused" {
   expect curve.portion(-1, 2) fails :no_such_sample(-1)
   expect curve.portion(0, 5) fails :no_such_sample(5)
   expect curve.portion(3, 2) fails :no_such_sample(2)
+}
+
+test "an open chain keeps its ends" {
+  points: List<F64> = [0.0, 8.0, 0.0]
+  expect values(Curve.open(points, Rule.chaikin(), 1)) == [0.0, 2.0, 6.0, 6.0, 2.0, 0.0]
+  expect values(Curve.open(points, Rule.cubic(), 1)) == [0.0, 4.0, 6.0, 4.0, 0.0]
+  expect values(Curve.open(points, Rule.four_point(), 1)) == [0.0, 5.0, 8.0, 5.0, 0.0]
+}
+
+test "a corner stays sharp, however it's listed" {
+  corners: List<Int> = each([1].list(), [2, 1, 1, 0].list())
+  curve = Curve<F64>.open([0.0, 8.0, 0.0], Rule.chaikin(), 1, corners)
+  expect values(curve) == [0.0, 2.0, 6.0, 8.0, 6.0, 2.0, 0.0]
+  expect curve.all().map(sample => sample.position) == [0.0, 0.25, 0.75, 1.0, 1.25, 1.75, 2.0]
+  expect [0, 1, 2].map(point => curve.index_of(point)) == [0, 3, 6]
+  expect shares(curve, 3) == [(1, 1.0)]
+}
+
+test "a loop with one corner is rounded across its seam" {
+  curve = Curve<F64>.closed([8.0, 0.0, 16.0], Rule.cubic(), 1, corners: [1])
+  expect values(curve) == [8.0, 4.0, 0.0, 8.0, 13.0, 12.0]
+}
+
+test "evenly spaced points stay evenly spaced up to the ends" {
+  rule = each(Rule.chaikin(), Rule.cubic(), Rule.four_point())
+  curve = Curve.open(List.filled_by(each(2, 3, 7), at => F64(at)), rule, 4)
+  expect curve.all().all(sample => sample.value == sample.position)
+}
+
+test "an open chain of one point or none stays as it is" {
+  rule = each(Rule.chaikin(), Rule.cubic())
+  expect values(Curve<F64>.open([7.0], rule, 3)) == [7.0]
+  expect Curve<F64>.open([], rule, 3).all().is_empty()
+}
+
+test "a corner has to be one of the points" {
+  point = each(-1, 2, Int.max_value())
+  expect Curve<F64>.open([0.0, 1.0], Rule.cubic(), 1, [point]) fails :no_such_point(point)
+  expect Curve<F64>.open([0.0, 1.0], Rule.cubic(), 1).index_of(point) fails :no_such_point(point)
+}
+
+test "the longest curves can be refined on both sides of a corner" {
+  curve = Curve<F64>.closed([0.0, 1.0], Rule.cubic(), 55, corners: [each(0, 1)])
+  for index in [0, 1, (1 << 55) - 1, 1 << 55, (1 << 55) + 1, (1 << 56) - 1] {
+    expect -1e-12 <= curve.at(index).value <= 1.0 + 1e-12
+  }
+
+  expect Curve<F64>.closed([0.0, 1.0], Rule.chaikin(), 55, corners: [0]) fails :too_many_points
+}
+
+test "each refusal says what's wrong" {
+  expect "{CurveError.too_many_points}".contains("2^56")
+  expect "{CurveError.no_such_point(4)}" == "the chain has no point 4"
+  expect "{CurveError.no_such_sample(9)}" == "the curve has no refined point 9"
 }

@@ -1,0 +1,88 @@
+// Numbers the refined points, and says where each one lies among the corners.
+
+import ./stencil { Span }
+
+pub type Shape = open | closed
+
+pub type CurveError = too_many_points | no_such_point(Int) | no_such_sample(Int)
+
+pub CurveError is Shown {
+  fn text(self) -> Text {
+    match self {
+      :too_many_points => "that many passes would make over 2^56 points"
+      :no_such_point(point) => "the chain has no point {point}"
+      :no_such_sample(index) => "the curve has no refined point {index}"
+    }
+  }
+}
+
+// Each edge has `per_edge` refined points. If their places are even, a corner replaces the one
+// that falls on it. If they're odd, none falls on it, and the corner is put in as an extra point.
+pub type Layout {
+  pub readonly point_count: Size,
+  pub readonly per_edge: Int,
+  parity: Int,
+  // These are in order, and include the ends of an open chain.
+  corners: List<Corner>,
+  pub readonly size: Size,
+}
+
+// A corner's number among the original points, and among the refined ones.
+data Corner { point: Int, index: Int }
+
+// A refined point is a corner, or else it has a place. It has no span on a loop with no corners.
+pub type Spot = corner(Int) | place(Int, Span?)
+
+pub fn Layout.new(
+  shape: Shape,
+  point_count: Size,
+  marked: [Int],
+  per_edge: Int,
+  parity: Int,
+) -> Layout fails CurveError {
+  for point in marked {
+    if not (0 <= point < point_count) { fail :no_such_point(point) }
+  }
+
+  has_ends = shape == :open and point_count > 0
+  var fixed = copy marked
+  if has_ends { fixed.extend([0, point_count - 1]) }
+  fixed.sort()
+  fixed.dedup()
+
+  edges = if has_ends { point_count - 1 } else { point_count }
+  extra = if parity == 1 { fixed.size } else if has_ends { 1 } else { 0 }
+  count = i128(edges) * per_edge + extra
+  if count > Size.largest() { fail :too_many_points }
+
+  var corners = List<Corner>()
+  for rank, point in fixed {
+    corners.push(Corner { point, index: point * per_edge + parity * rank })
+  }
+
+  Layout { point_count, per_edge, parity, corners, size: Int(count) }
+}
+
+// Returns the first refined point that's at or after an original one.
+pub fn Layout.index_of(self, point: Int) -> Int fails CurveError {
+  if not (0 <= point < @point_count) { fail :no_such_point(point) }
+  point * @per_edge + @parity * @corners.partition_point(corner => corner.point < point)
+}
+
+pub fn Layout.locate(self, index: Int) -> Spot fails CurveError {
+  if not (0 <= index < @size) { fail :no_such_sample(index) }
+
+  passed = @corners.partition_point(corner => corner.index < index)
+  if @corners.get(passed) is some(next) and next.index == index { return :corner(next.point) }
+  :place(2 * (index - @parity * passed) + @parity, @span_after(passed))
+}
+
+// Returns the stretch that follows so many corners. On a loop, it may cross the seam.
+fn Layout.span_after(self, passed: Size) -> Span? {
+  first = try @corners.first()
+  last = try @corners.last()
+  Span {
+    from: if passed > 0 { @corners[passed - 1].point } else { last.point - @point_count },
+    to: if passed < @corners.size { @corners[passed].point } else { first.point + @point_count },
+  }
+}
