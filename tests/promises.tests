@@ -1,0 +1,84 @@
+// The rules in NOTES.md, and some harms that mustn't happen, on generated chains.
+
+import subdivide { Curve, Rule }
+import ./samples { Chain, Known, Table, is_close }
+
+test "a portion is a slice of the whole" (chain: Chain, drawn: Table, start: u16, count: u16) {
+  curve = chain.curve(drawn.rule())
+  from = Int(start) % (curve.size() + 1)
+  to = from + Int(count) % (curve.size() - from + 1)
+  expect curve.portion(from, to) == curve.all()[from..to]
+}
+
+test "corners and ends stay fixed" (chain: Chain, drawn: Table) {
+  curve = chain.curve(drawn.rule())
+  for at, value in chain.values() {
+    if chain.is_fixed(at) { expect curve.at(curve.index_of(at)).value == value }
+  }
+}
+
+test "index_of finds the first point at or after an original" (chain: Chain, drawn: Table) {
+  curve = chain.curve(drawn.rule())
+  samples = curve.all()
+  for at in 0..chain.points.size {
+    expect curve.index_of(at) == samples.find_where(sample => sample.position >= F64(at))
+  }
+}
+
+test "a point changes exactly the values that list it" (chain: Chain, drawn: Table) {
+  for spoiled in 0..chain.points.size {
+    var values = chain.values()
+    values[spoiled] = 0.0 / 0.0
+    for sample in chain.curve_of(values, drawn.rule()).all() {
+      listings = sample.influences.count(share => share.point == spoiled)
+      expect listings == if sample.value.is_nan() { 1 } else { 0 }
+    }
+  }
+}
+
+test "the listed weights sum to one, and make the value" (chain: Chain, drawn: Table) {
+  values = chain.values()
+  for sample in chain.curve(drawn.rule()).all() {
+    var total = 0.0, value = 0.0
+    for share in sample.influences {
+      total += share.weight
+      value += share.weight * values[share.point]
+    }
+
+    expect is_close(total, 1.0) and is_close(value, sample.value)
+  }
+}
+
+test "no influence crosses a corner" (chain: Chain, drawn: Table) {
+  open = Chain { ..chain, is_closed: false }
+  for sample in open.curve(drawn.rule()).all() {
+    for corner in open.marked() {
+      if sample.position <= F64(corner) { expect sample.influences.all(it => it.point <= corner) }
+      if sample.position >= F64(corner) { expect sample.influences.all(it => it.point >= corner) }
+    }
+  }
+}
+
+test "a symmetric rule draws the same curve backward" (chain: Chain, known: Known) {
+  forward = Chain { ..chain, is_closed: false }
+  backward = Chain { ..forward, points: chain.points.reversed() }
+  expected = backward.curve(known.rule()).all().reversed()
+  for at, sample in forward.curve(known.rule()).all() {
+    expect is_close(sample.value, expected[at].value)
+  }
+}
+
+test "cutting corners never overshoots the points" (chain: Chain) {
+  for known in [Known.chaikin, :cubic, :quintic] {
+    for sample in chain.curve(known.rule()).all() {
+      expect sample.influences.all(share => share.weight > 0.0)
+    }
+  }
+}
+
+test "a curve leaves no gap at a corner, even if its rule is lopsided" {
+  rule = Rule.parse(each("2/3 1/3; 1/4 3/4", "1 0; 1/3 2/3", "1/4 5/8 1/8; 0 1/2 1/2"))
+  curve = Curve<F64>.open([0.0, 5.0, 1.0, 9.0, 2.0], rule, 40, corners: [2])
+  corner = curve.index_of(2)
+  expect curve.portion(corner - 3, corner + 4).all(sample => (sample.value - 1.0).abs() < 1e-4)
+}
