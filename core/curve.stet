@@ -5,6 +5,10 @@ import ./layout { CurveError, Layout, Shape }
 import ./rule { Rule }
 import ./stencil { Influence, Span, Stencil }
 
+// The weights of a rule that diverges grow with each pass, until rounding swamps the points' own
+// values. It shows in their sum, which may be this far from one.
+const weight_tolerance = 1e-6
+
 pub type Curve<T: Blendable> { points: List<T>, stencil: Stencil, passes: Size, layout: Layout }
 
 // A refined point.
@@ -57,13 +61,17 @@ pub fn Curve.at(self, index: Int) -> Sample<T> fails CurveError {
       position: F64(point),
       influences: [Influence { point, weight: 1.0 }],
     }
-    :place(place, span) => @blend_at(place, span)
+    :place(place, span) => @blend_at(place, span) else fail :lost_precision(index)
   }
 }
 
-fn Curve.blend_at(self, place: Int, span: Span?) -> Sample<T> {
+fn Curve.blend_at(self, place: Int, span: Span?) -> Sample<T>? {
   var shares = @stencil.trace(place, @passes, span)
   for edit share in shares { share.point = share.point.floor_mod(@points.size) }
+
+  var total = 0.0
+  for share in shares { total += share.weight }
+  if not ((total - 1.0).abs() <= weight_tolerance) { return none }  // This catches NaN too.
 
   Sample {
     value: T.blend(shares.map(share => @points[share.point]), shares.map(share => share.weight)),

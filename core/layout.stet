@@ -4,14 +4,19 @@ import ./stencil { Span }
 
 pub type Shape = open | closed
 
-pub type CurveError = too_many_points | no_such_point(Int) | no_such_sample(Int)
+pub type CurveError =
+  | too_many_points
+  | no_such_point(Int)
+  | no_such_sample(Int)
+  | lost_precision(Int)
 
 pub CurveError is Shown {
   fn text(self) -> Text {
     match self {
-      :too_many_points => "that many passes would make over 2^56 points"
+      :too_many_points => "that many passes would make over 2^56 points, in all or for each edge"
       :no_such_point(point) => "the chain has no point {point}"
       :no_such_sample(index) => "the curve has no refined point {index}"
+      :lost_precision(index) => "the weights of refined point {index} are too large for floats"
     }
   }
 }

@@ -124,8 +124,22 @@ test "the longest curves can be refined on both sides of a corner" {
   expect Curve<F64>.closed([0.0, 1.0], Rule.chaikin(), 55, corners: [0]) fails :too_many_points
 }
 
+test "weights that floats can't hold are refused, and not turned into wrong values" {
+  flat: List<F64> = [5.0, 5.0, 5.0]
+  steep = Rule.parse("1 0; 1000000000000000001 -1000000000000000000")
+  expect Curve.closed(flat, steep, 1).all() fails :lost_precision(1)
+
+  wild = Curve.closed(flat, Rule.parse("1000000001 -1000000000; -1000000000 1000000001"), 50)
+  expect wild.at(7) fails :lost_precision(7)
+
+  // This one diverges too, but slowly enough to draw.
+  jagged = Curve.open(flat, Rule.parse("0 1 0 0; -2/3 7/6 7/6 -2/3"), 8)
+  expect values(jagged).all(value => (value - 5.0).abs() < 1e-9)
+}
+
 test "each refusal says what's wrong" {
   expect "{CurveError.too_many_points}".contains("2^56")
   expect "{CurveError.no_such_point(4)}" == "the chain has no point 4"
   expect "{CurveError.no_such_sample(9)}" == "the curve has no refined point 9"
+  expect "{CurveError.lost_precision(3)}".contains("point 3 are too large")
 }
