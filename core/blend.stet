@@ -1,4 +1,8 @@
-// What a value needs in order to be refined.
+// What a value needs in order to be refined, and how numbers, points, colors and poses have it.
+
+import colors { Color }
+import vectors { Vec2, Vec3, Vec4 }
+import extra/space { Pose, Quat }
 
 pub trait Blendable: Owned + Copy {
   // Returns the weighted average of some values, which are in order along the chain. The weights
@@ -9,6 +13,88 @@ pub trait Blendable: Owned + Copy {
 
 F64 is Blendable {
   fn blend(values: [F64], weights: [F64]) -> F64 { weighted_sum(values, weights, value => value) }
+}
+
+F32 is Blendable {
+  fn blend(values: [F32], weights: [F64]) -> F32 {
+    F32(weighted_sum(values, weights, value => F64(value)))
+  }
+}
+
+Vec2<T: Float> is Blendable {
+  fn blend(values: [Vec2<T>], weights: [F64]) -> Vec2<T> {
+    var sum = Vec2<T>.zero()
+    for at, value in values { sum += value * T(weights[at]) }
+    sum
+  }
+}
+
+Vec3<T: Float> is Blendable {
+  fn blend(values: [Vec3<T>], weights: [F64]) -> Vec3<T> {
+    var sum = Vec3<T>.zero()
+    for at, value in values { sum += value * T(weights[at]) }
+    sum
+  }
+}
+
+Vec4<T: Float> is Blendable {
+  fn blend(values: [Vec4<T>], weights: [F64]) -> Vec4<T> {
+    var sum = Vec4<T>.zero()
+    for at, value in values { sum += value * T(weights[at]) }
+    sum
+  }
+}
+
+// Colors mix as light does, and each counts for as much as it's opaque, so that a transparent one
+// doesn't tint its neighbors. Negative weights can overshoot what a channel holds, so it's clamped.
+Color is Blendable {
+  fn blend(values: [Color], weights: [F64]) -> Color {
+    alpha = weighted_sum(values, weights, color => F64(color.alpha()))
+    shares = if alpha > 0.0 {
+      List.filled_by(values.size, at => weights[at] * F64(values[at].alpha()) / alpha)
+    } else {
+      copy weights
+    }
+
+    red = blend_channel(values, shares, Color.red)
+    green = blend_channel(values, shares, Color.green)
+    blue = blend_channel(values, shares, Color.blue)
+    colors.rgb(red, green, blue).with_alpha(nearest_byte(alpha))
+  }
+}
+
+fn blend_channel(values: [Color], weights: [F64], channel: fn(Color) -> u8) -> u8 {
+  light = weighted_sum(values, weights, color => colors.srgb_to_linear(F64(channel(color)) / 255.0))
+  nearest_byte(255.0 * colors.linear_to_srgb(light))
+}
+
+fn nearest_byte(value: F64) -> u8 { u8(value.round().to_int_clamped(0, 255)) }
+
+// A quaternion and its negative are the same rotation. Each gets the sign that's nearer to the one
+// before it, so that the blend turns the short way between neighbors.
+Quat<T: Float> is Blendable {
+  fn blend(values: [Quat<T>], weights: [F64]) -> Quat<T> {
+    var aligned =
+      values.map(turn => vectors.vec4(turn.parts[0], turn.parts[1], turn.parts[2], turn.parts[3]))
+    for at in 1..aligned.size {
+      if aligned[at].to_f64().dot(aligned[at - 1].to_f64()) < 0.0 { aligned[at] = -aligned[at] }
+    }
+
+    sum = Vec4<T>.blend(aligned, weights)
+    if sum == Vec4<T>.zero() { return values[0] }  // They cancel, so any rotation is as good.
+
+    unit = sum / sum.length()
+    Quat { parts: [unit.x, unit.y, unit.z, unit.w] }
+  }
+}
+
+Pose<T: Float> is Blendable {
+  fn blend(values: [Pose<T>], weights: [F64]) -> Pose<T> {
+    Pose {
+      turn: Quat<T>.blend(values.map(pose => pose.turn), weights),
+      at: Vec3<T>.blend(values.map(pose => pose.at), weights),
+    }
+  }
 }
 
 fn weighted_sum<T>(values: [T], weights: [F64], part: fn(T) -> F64) -> F64 {

@@ -1,0 +1,88 @@
+// Chains of each kind of value.
+
+import colors
+import subdivide { Blendable, Curve, Rule }
+import vectors { Vec2, vec2, vec3, vec4 }
+import extra/space { Pose, Quat }
+
+fn midpoint<T: Blendable>(take a: T, take b: T) -> T {
+  Curve<T>.open([a, b], Rule.cubic(), 1).at(1).value
+}
+
+test "numbers and vectors blend part by part" {
+  expect midpoint(F32(1), F32(2)) == 1.5
+  expect midpoint(vec2(0.0, 2.0), vec2(1.0, 4.0)) == vec2(0.5, 3.0)
+  expect midpoint(vec3<F32>(0.0, 2.0, 4.0), vec3<F32>(1.0, 4.0, 8.0)) == vec3<F32>(0.5, 3.0, 6.0)
+  expect midpoint(vec4(0.0, 2.0, 4.0, 6.0), vec4(1.0, 4.0, 8.0, 8.0)) == vec4(0.5, 3.0, 6.0, 7.0)
+}
+
+test "colors mix as light, and a transparent one adds no tint" {
+  red = colors.rgb(255, 0, 0)
+  green = colors.rgb(0, 255, 0)
+  expect midpoint(red, green) == colors.rgb(188, 188, 0)
+  expect midpoint(red, green.with_alpha(0)) == red.with_alpha(128)
+  expect midpoint(red.with_alpha(0), green.with_alpha(0)) == colors.rgb(188, 188, 0).with_alpha(0)
+}
+
+test "a chain of one color keeps that color" (red: u8, green: u8, blue: u8, alpha: u8) {
+  color = colors.rgb(red, green, blue).with_alpha(alpha)
+  curve = Curve.open(List.filled(4, color), Rule.four_point(), 3)
+  expect curve.all().all(sample => sample.value == color)
+}
+
+test "a color that overshoots stops at black or white" {
+  (black, white) = (colors.rgb(0, 0, 0), colors.rgb(255, 255, 255))
+  curve = Curve.closed([black, black, white, white].list(), Rule.four_point(), 1)
+  expect curve.at(1).value == black and curve.at(5).value == white
+}
+
+fn heading(degrees: F64) -> Quat<F64> {
+  Quat.from_rotation_vector(vec3(0.0, 0.0, degrees.to_radians()))
+}
+
+fn is_heading(turn: Quat<F64>, degrees: F64, within_degrees: F64 = 1e-9) -> Bool {
+  east = vec3(1.0, 0.0, 0.0)
+  (turn.rotate(east) - heading(degrees).rotate(east)).length() < within_degrees.to_radians()
+}
+
+test "a pose turns the short way around" {
+  from = Pose { turn: heading(350.0), at: vec3(0.0, 0.0, 0.0) }
+  to = Pose { turn: heading(30.0), at: vec3(2.0, 4.0, 6.0) }
+  expect is_heading(midpoint(from, to).turn, 10.0) and midpoint(from, to).at == vec3(1.0, 2.0, 3.0)
+}
+
+test "a loop of three rotations makes a steady full turn" {
+  turns = [0.0, 120.0, 240.0].map(heading)
+  for sample in Curve.closed(turns, each(Rule.cubic(), Rule.four_point()), 4).all() {
+    expect is_heading(sample.value, 120.0 * sample.position, within_degrees: 2.0)
+  }
+}
+
+test "rotations that cancel out still give a rotation" {
+  (still, flipped) = (Quat<F64>.identity(), Quat<F64> { parts: [0.0, 0.0, 1.0, 0.0] })
+  back = Quat<F64> { parts: [0.0, 0.0, 0.0, -1.0] }
+  expect Quat<F64>.blend([still, flipped, back], [0.5, 0.0, 0.5]) == still
+}
+
+test "a rule that keeps its points keeps them exactly" {
+  turns = [10.0, 47.0, 101.0, 163.0, 222.0].map(heading)
+  curve = Curve.closed(turns, Rule.four_point(), 5)
+  for at, turn in turns { expect curve.at(curve.index_of(at)).value == turn }
+}
+
+data Stroke { at: Vec2<F64>, width: F64 }
+
+Stroke is Blendable {
+  fn blend(values: [Stroke], weights: [F64]) -> Stroke {
+    Stroke {
+      at: Vec2<F64>.blend(values.map(stroke => stroke.at), weights),
+      width: F64.blend(values.map(stroke => stroke.width), weights),
+    }
+  }
+}
+
+test "a caller's own type can be refined" {
+  thin = Stroke { at: vec2(0.0, 0.0), width: 1.0 }
+  thick = Stroke { at: vec2(4.0, 2.0), width: 3.0 }
+  expect midpoint(thin, thick) == Stroke { at: vec2(2.0, 1.0), width: 2.0 }
+}
