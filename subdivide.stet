@@ -7,6 +7,7 @@ import ./core/curve
 import ./core/fraction
 import ./core/layout
 import ./core/rule
+import ./core/smoothness
 import ./core/stencil
 
 pub type Fraction = fraction.Fraction
@@ -19,3 +20,8 @@ pub type Curve<T: Blendable> = curve.Curve<T>
 pub type Sample<T: Blendable> = curve.Sample<T>
 pub type Influence = stencil.Influence
 pub type CurveError = layout.CurveError
+
+pub type Examination = smoothness.Examination
+pub type Convergence = smoothness.Convergence
+pub type Smoothness = smoothness.Smoothness
+pub type Evidence = smoothness.Evidence

@@ -1,6 +1,7 @@
 // A refinement rule, which is a table of weights.
 
 import ./fraction { Fraction, sums_to_one, total_is_one }
+import ./smoothness { Examination }
 
 // The columns stand for neighboring points, and each row blends them into one new point. A pass
 // slides the table along the chain a point at a time, so it multiplies the points by the row count.
@@ -66,6 +67,14 @@ pub fn Rule.mask(self) -> List<Fraction> {
   arity = @rows.size
   width = @rows[0].size
   List.filled_by(arity * width, at => @rows[at % arity][width - 1 - at / arity])
+}
+
+// Tests whether the rule's curves converge, and how smooth they are.
+//
+// Several passes amount to one of a larger table. The test always tries a single pass, and then as
+// many as keep that table within `max_rows`. More rows take longer, and may prove more.
+pub fn Rule.examine(self, max_rows: Size = 4096) -> Examination {
+  smoothness.examine(self, max_rows)
 }
 
 // Chaikin's rule, which cuts each corner a quarter of the way along its edges.

@@ -1,0 +1,82 @@
+// Exact arithmetic on masks (see `Rule.mask`), for the test of smoothness. A mask here is just the
+// numerators of its weights, which share a denominator. `arity` is the rule's number of rows.
+
+import big { Integer }
+import ./fraction { Fraction }
+
+// Returns the least number that every denominator divides.
+pub fn common_denominator(fractions: [Fraction]) -> Integer {
+  var common = Integer.from_int(1)
+  for fraction in fractions {
+    own = Integer.from_int(fraction.denominator)
+    shared = common.magnitude.gcd(own.magnitude).to_integer()
+    common = common.mul(divide_exactly(own, shared))
+  }
+
+  common
+}
+
+// Returns the numerators that the fractions have when they're written over `denominator`.
+pub fn numerators(fractions: [Fraction], denominator: Integer) -> List<Integer> {
+  fractions.map(fraction => {
+    divide_exactly(denominator.mul_int(fraction.numerator), Integer.from_int(fraction.denominator))
+  })
+}
+
+fn divide_exactly(number: Integer, divisor: Integer) -> Integer {
+  division = number.div_rem_floor(divisor) else panic("the divisor isn't zero")
+  if not division.remainder.is_zero() { panic("the divisor is a factor of the number") }
+  division.quotient
+}
+
+// Returns `scale` times the mask that refines the differences between neighbors, as `mask` refines
+// the values themselves. There's none unless the mask's rows all have the same sum.
+pub fn of_differences(mask: [Integer], arity: Int, scale: Int) -> List<Integer>? {
+  require arity >= 2
+
+  size = mask.size - arity + 1
+  if size < 1 { return none }
+
+  var weights = List<Integer>()
+  for at in 0..=mask.size {
+    step = item(mask, at).sub(item(mask, at - 1)).mul_int(scale)
+    weight = step.add(item(weights, at - arity))
+    if at < size { weights.push(weight) } else if not weight.is_zero() { return none }
+  }
+
+  weights
+}
+
+// A mask is zero beyond its ends.
+fn item(mask: [Integer], at: Int) -> Integer { mask.get(at) else Integer.from_int(0) }
+
+// Makes one pass over some values that have zeros all around them.
+pub fn refine(values: [Integer], mask: [Integer], arity: Int) -> List<Integer> {
+  require values.size > 0, arity >= 2
+
+  var refined = List.filled(arity * (values.size - 1) + mask.size, Integer.from_int(0))
+  for point, value in values {
+    start = arity * point
+    for at, weight in mask {
+      refined[start + at] = refined[start + at].add(value.mul(weight))
+    }
+  }
+
+  refined
+}
+
+// Returns the most that a mask with so many rows can multiply the largest value by. That's the
+// greatest sum of a row, with its signs ignored.
+pub fn greatest_gain(mask: [Integer], rows: Int) -> Integer {
+  require rows > 0
+
+  var gains = List.filled(rows, Integer.from_int(0))
+  for at, weight in mask { gains[at % rows] = gains[at % rows].add(weight.abs()) }
+
+  var greatest = Integer.from_int(0)
+  for gain in gains {
+    if gain.compare(greatest) > 0 { greatest = gain }
+  }
+
+  greatest
+}

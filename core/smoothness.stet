@@ -1,0 +1,66 @@
+// Examines a rule's repeated differences for a proof that its curves converge or are smooth.
+//
+// The test is that of Dyn, Gregory and Levin. If some number of passes is sure to shrink the
+// largest difference between neighbors, then the points converge to a continuous curve. If the same
+// goes for the slopes between neighbors, the curve has a continuous derivative, and so on.
+
+import big { Integer }
+import ./differences
+import ./rule { Rule }
+
+// The test can't show that a rule fails, since more passes might have found a proof.
+pub type Convergence = converges | undecided
+
+// A smooth rule's curves have at least this many continuous derivatives, which is 1 or more.
+pub type Smoothness = smooth(Int) | undecided
+
+// Shows that one derivative is continuous. Its differences are refined by the mask of `numerators`
+// over `denominator`, and `passes` passes leave the largest at most `shrink` times what it was.
+// That's under 1, and is only rounded to a float after it has been compared.
+pub data Evidence { numerators: List<Integer>, denominator: Integer, passes: Int, shrink: F64 }
+
+// The first evidence is for the curve itself, the next for its first derivative, and so on.
+pub type Examination { pub readonly evidence: List<Evidence> }
+
+pub fn Examination.convergence(self) -> Convergence {
+  if @evidence.is_empty() { :undecided } else { :converges }
+}
+
+pub fn Examination.smoothness(self) -> Smoothness {
+  if @evidence.size >= 2 { :smooth(@evidence.size - 1) } else { :undecided }
+}
+
+pub fn examine(rule: Rule, max_rows: Size) -> Examination {
+  arity = rule.rows.size
+  fractions = rule.mask()
+  denominator = differences.common_denominator(fractions)
+  var mask = differences.numerators(fractions, denominator), evidence = List<Evidence>()
+  loop {
+    // Each pass brings the points `arity` times closer, which makes their slopes that much steeper.
+    scale = if evidence.is_empty() { 1 } else { arity }
+    mask = differences.of_differences(mask, arity, scale) else break
+    evidence.push(find_shrinking(mask, denominator, arity, max_rows) else break)
+  }
+
+  Examination { evidence }
+}
+
+// Looks for the fewest passes of the mask that shrink whatever they're given.
+fn find_shrinking(mask: [Integer], denominator: Integer, arity: Int, max_rows: Size) -> Evidence? {
+  require arity >= 2
+
+  var passes = 1, rows = arity, repeated = copy mask, whole = copy denominator
+  loop {
+    gain = differences.greatest_gain(repeated, rows)
+    if gain.compare(whole) < 0 {
+      shrink = gain.divide_to_float(whole) else panic("a fraction under 1 fits in a float")
+      return Evidence { numerators: copy mask, denominator, passes, shrink }
+    }
+
+    if rows > max_rows / arity { return none }
+    passes += 1
+    rows *= arity
+    repeated = differences.refine(repeated, mask, arity)
+    whole = whole.mul(denominator)
+  }
+}
