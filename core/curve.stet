@@ -88,6 +88,11 @@ fn Curve.blend_at(self, place: Int, span: Span?) -> Sample<T>? {
 
 // Refines the points from `from` up to but not including `to`, and no others.
 pub fn Curve.portion(self, from: Int, to: Int) -> List<Sample<T>> fails CurveError {
+  claim succeeds == (0 <= from <= to <= @size() and every index in from..to { @at(index) returns _ })
+  claim if succeeds {
+    result.size == to - from and every at, sample in result { identical(sample, @at(from + at)) }
+  }
+
   if not (0 <= from <= @size()) { fail :no_such_sample(from) }
   if not (from <= to <= @size()) { fail :no_such_sample(to) }
 
