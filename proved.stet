@@ -1,7 +1,7 @@
 // Laws about several calls. This file is only here for its proofs, and users can't import it.
 
-import ./subdivide { Curve }
 import vectors { Vec2 }
+import ./subdivide { Curve, Rule }
 
 type Point = Vec2<F64>
 
@@ -14,4 +14,37 @@ pub fn portion_is_a_slice(curve: Curve<Point>, from: Int, to: Int) -> ProofOnly<
   whole = curve.all() catch _ { return proof_only(true) }
   portion = curve.portion(from, to) catch _ { return proof_only(false) }
   proof_only(identical(portion, whole[from..to]))
+}
+
+// The ends and the marked corners of an open chain come back as they went in, under any rule.
+pub fn open_corners_stay(
+  points: [Point],
+  rule: Rule,
+  passes: Size,
+  corners: [Int],
+  point: Int,
+) -> ProofOnly<Bool> {
+  require 0 <= point < points.size, corners.has(point) or point == 0 or point == points.size - 1
+
+  claim result
+
+  curve = Curve.open(copy points, rule, passes, corners) catch _ { return proof_only(true) }
+  sample = curve.at(curve.index_of(point)) catch _ { return proof_only(false) }
+  proof_only(identical(sample.value, points[point]))
+}
+
+pub fn closed_corners_stay(
+  points: [Point],
+  rule: Rule,
+  passes: Size,
+  corners: [Int],
+  point: Int,
+) -> ProofOnly<Bool> {
+  require 0 <= point < points.size, corners.has(point)
+
+  claim result
+
+  curve = Curve.closed(copy points, rule, passes, corners) catch _ { return proof_only(true) }
+  sample = curve.at(curve.index_of(point)) catch _ { return proof_only(false) }
+  proof_only(identical(sample.value, points[point]))
 }

@@ -39,6 +39,12 @@ fn Curve.of_shape(
   passes: Size,
   corners: [Int],
 ) -> Curve<T> fails CurveError {
+  // Only a corner that isn't a point, or an enormous size, is refused.
+  claim if (every corner in corners { 0 <= corner < (old points).size })
+      and ((old points).size + 1) * rule.rows.size.power(passes) + corners.size + 2 <= 1 << 56 {
+    succeeds
+  }
+
   stencil = Stencil(rule)
   per_edge = rule.rows.size.checked_pow(passes) else fail :too_many_points
   if per_edge > Size.largest() { fail :too_many_points }
@@ -88,7 +94,8 @@ fn Curve.blend_at(self, place: Int, span: Span?) -> Sample<T>? {
 
 // Refines the points from `from` up to but not including `to`, and no others.
 pub fn Curve.portion(self, from: Int, to: Int) -> List<Sample<T>> fails CurveError {
-  claim succeeds == (0 <= from <= to <= @size() and every index in from..to { @at(index) returns _ })
+  claim succeeds
+    == (0 <= from <= to <= @size() and every index in from..to { @at(index) returns _ })
   claim if succeeds {
     result.size == to - from and every at, sample in result { identical(sample, @at(from + at)) }
   }

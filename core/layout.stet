@@ -31,6 +31,17 @@ pub type Layout {
   corners: List<Corner>,
   pub readonly size: Size,
 }
+  claim every rank, corner in @corners {
+    0 <= corner.point < @point_count
+      and 0 <= corner.index < @size
+      and corner.index == corner.point * @per_edge + @parity * rank
+  }
+  claim every later in 0..@corners.size {
+    every earlier in 0..later {
+      @corners[earlier].point < @corners[later].point
+        and @corners[earlier].index < @corners[later].index
+    }
+  }
 
 // A corner's number among the original points, and among the refined ones.
 data Corner { point: Int, index: Int }
@@ -45,6 +56,21 @@ pub fn Layout.new(
   per_edge: Int,
   parity: Int,
 ) -> Layout fails CurveError {
+  require per_edge >= 1, 0 <= parity <= 1
+
+  claim if (every point in marked { 0 <= point < point_count })
+      and point_count * per_edge + marked.size + 2 <= 1 << 56 {
+    succeeds
+  }
+
+  claim if succeeds {
+    result.point_count == point_count and every point in marked { result.is_fixed(point) }
+  }
+
+  claim if succeeds and shape == :open and point_count > 0 {
+    result.is_fixed(0) and result.is_fixed(point_count - 1)
+  }
+
   for point in marked {
     if not (0 <= point < point_count) { fail :no_such_point(point) }
   }
@@ -70,11 +96,17 @@ pub fn Layout.new(
 
 // Returns the first refined point that's at or after an original one.
 pub fn Layout.index_of(self, point: Int) -> Int fails CurveError {
+  claim if @is_fixed(point) { succeeds and @has_corner_at(point, result) }
+
   if not (0 <= point < @point_count) { fail :no_such_point(point) }
   point * @per_edge + @parity * @corners.partition_point(corner => corner.point < point)
 }
 
 pub fn Layout.locate(self, index: Int) -> Spot fails CurveError {
+  claim every point: Int {
+    if @has_corner_at(point, index) { succeeds and result is :corner(found) and found == point }
+  }
+
   if not (0 <= index < @size) { fail :no_such_sample(index) }
 
   passed = @corners.partition_point(corner => corner.index < index)
@@ -90,4 +122,12 @@ fn Layout.span_after(self, passed: Size) -> Span? {
     from: if passed > 0 { @corners[passed - 1].point } else { last.point - @point_count },
     to: if passed < @corners.size { @corners[passed].point } else { first.point + @point_count },
   }
+}
+
+pub spec fn Layout.is_fixed(self, point: Int) -> Bool {
+  any corner in @corners { corner.point == point }
+}
+
+pub spec fn Layout.has_corner_at(self, point: Int, index: Int) -> Bool {
+  any corner in @corners { corner.point == point and corner.index == index }
 }
