@@ -1,6 +1,7 @@
 // Laws about several calls. This file is only here for its proofs, and users can't import it.
 
 import vectors { Vec2 }
+import ./core/smoothness { is_proof }
 import ./subdivide { Curve, Rule }
 
 type Point = Vec2<F64>
@@ -47,4 +48,21 @@ pub fn closed_corners_stay(
   curve = Curve.closed(copy points, rule, passes, corners) catch _ { return proof_only(true) }
   sample = curve.at(curve.index_of(point)) catch _ { return proof_only(false) }
   proof_only(identical(sample.value, points[point]))
+}
+
+// A verdict comes with a proof for the curve, and one for each derivative that it speaks of.
+pub fn verdicts_are_proved(rule: Rule, max_rows: Size) -> ProofOnly<Bool> {
+  claim result
+
+  found = rule.examine(max_rows)
+  converges = found.convergence() == :converges
+  smoothness = found.smoothness()
+  proof_only(
+    is_proof(found.evidence, rule.mask(), rule.rows.size)
+      and converges == (found.evidence.size >= 1)
+      and match smoothness {
+        :smooth(derivatives) => 1 <= derivatives == found.evidence.size - 1
+        :undecided => found.evidence.size <= 1
+      }
+  )
 }

@@ -64,6 +64,13 @@ pub Rule is Shown {
 // Lists what one old point gives to each new point near it, in order along the chain. That's the
 // table's columns, from the last to the first.
 pub fn Rule.mask(self) -> List<Fraction> {
+  claim result.size == @rows.size * @rows[0].size
+  claim every row, weights in @rows {
+    every column, weight in weights {
+      result[@rows.size * (weights.size - 1 - column) + row] == weight
+    }
+  }
+
   arity = @rows.size
   width = @rows[0].size
   List.filled_by(arity * width, at => @rows[at % arity][width - 1 - at / arity])

@@ -5,7 +5,9 @@
 // goes for the slopes between neighbors, the curve has a continuous derivative, and so on.
 
 import big { Integer }
+import ./criterion { after_passes, exact, is_common, is_derived, over, shrinks }
 import ./differences
+import ./fraction { Fraction }
 import ./rule { Rule }
 
 // The test can't show that a rule fails, since more passes might have found a proof.
@@ -31,11 +33,24 @@ pub fn Examination.smoothness(self) -> Smoothness {
 }
 
 pub fn examine(rule: Rule, max_rows: Size) -> Examination {
+  claim is_proof(result.evidence, rule.mask(), rule.rows.size)
+
   arity = rule.rows.size
   fractions = rule.mask()
   denominator = differences.common_denominator(fractions)
   var mask = differences.numerators(fractions, denominator), evidence = List<Evidence>()
   loop {
+    invariant is_proof(evidence, fractions, arity)
+    invariant every found in evidence { found.denominator == denominator }
+    invariant exact(mask)
+      == if evidence.last() is some(last) {
+        exact(last.numerators)
+      } else {
+        over(fractions, denominator.value())
+      }
+
+    decreases mask.size
+
     // Each pass brings the points `arity` times closer, which makes their slopes that much steeper.
     scale = if evidence.is_empty() { 1 } else { arity }
     mask = differences.of_differences(mask, arity, scale) else break
@@ -49,8 +64,19 @@ pub fn examine(rule: Rule, max_rows: Size) -> Examination {
 fn find_shrinking(mask: [Integer], denominator: Integer, arity: Int, max_rows: Size) -> Evidence? {
   require arity >= 2
 
+  claim if result is some(found) {
+    found.numerators == mask
+      and found.denominator == denominator
+      and shrinks(exact(mask), denominator.value(), arity, found.passes)
+  }
+
   var passes = 1, rows = arity, repeated = copy mask, whole = copy denominator
   loop {
+    invariant passes >= 1 and rows == arity.power(passes) and rows >= 1
+    invariant whole.value() == denominator.value().power(passes)
+    invariant exact(repeated) == after_passes(exact(mask), arity, passes)
+    decreases max(max_rows - rows, 0)
+
     gain = differences.greatest_gain(repeated, rows)
     if gain.compare(whole) < 0 {
       shrink = gain.divide_to_float(whole) else panic("a fraction under 1 fits in a float")
@@ -62,5 +88,25 @@ fn find_shrinking(mask: [Integer], denominator: Integer, arity: Int, max_rows: S
     rows *= arity
     repeated = differences.refine(repeated, mask, arity)
     whole = whole.mul(denominator)
+  }
+}
+
+// Each piece of evidence is about the differences of the one before, starting from the rule's own
+// mask, and shows that they shrink.
+pub spec fn is_proof(evidence: [Evidence], mask: [Fraction], arity: Int) -> Bool {
+  every order, found in evidence {
+    shrinks(exact(found.numerators), found.denominator.value(), arity, found.passes)
+      and if order == 0 {
+        is_common(mask, found.denominator.value())
+          and is_derived(exact(found.numerators), over(mask, found.denominator.value()), arity, 1)
+      } else {
+        found.denominator == evidence[order - 1].denominator
+          and is_derived(
+            exact(found.numerators),
+            exact(evidence[order - 1].numerators),
+            arity,
+            arity,
+          )
+      }
   }
 }
