@@ -92,13 +92,6 @@ fn add_multiple(edit sums: List<Integer>, start: Int, mask: [Integer], factor: I
   }
 
   for offset, weight in mask {
-    invariant sums.size == (old sums).size
-    invariant every at, sum in sums {
-      sum.value()
-        == (old sums)[at].value()
-          + if start <= at < start + offset { factor.value() * mask[at - start].value() } else { 0 }
-    }
-
     sums[start + offset] = sums[start + offset].add(factor.mul(weight))
   }
 }

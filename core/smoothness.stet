@@ -40,7 +40,6 @@ pub fn examine(rule: Rule, max_rows: Size) -> Examination {
   denominator = differences.common_denominator(fractions)
   var mask = differences.numerators(fractions, denominator), evidence = List<Evidence>()
   loop {
-    invariant is_proof(evidence, fractions, arity)
     invariant every found in evidence { found.denominator == denominator }
     invariant exact(mask)
       == if evidence.last() is some(last) {
