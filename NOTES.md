@@ -11,3 +11,14 @@
 4. My rule is called smooth, or convergent, only when the test has proved it. Otherwise it's undecided.
 5. If a point isn't listed as influencing a refined value, moving it doesn't change that value. No influence crosses a corner.
 6. The refined values are the ones that I'd get by applying my table by hand, pass after pass, apart from rounding.
+
+## Other rules
+- A weight is a whole number or a fraction such as `-1/16`, whose parts fit in an Int and whose denominator is positive. Decimals are refused. Rows end at `;` or at the end of a line, and blank ones are skipped.
+- A table is centered on the chain by its weights, so padding it with zeros or starting it at another row changes nothing. If just one row copies a point, that row falls on the point. Otherwise the point is midway between the first and the last new point that it affects.
+- If a rule's new points fall between the old ones, as Chaikin's do, each corner and end is an extra refined point, half a step from its neighbors. Otherwise it replaces the point that falls on it.
+- Corners may be listed in any order and more than once. An empty chain gives an empty curve, and no passes give the chain back.
+- A loop's refined points start at its first original point, and the first isn't repeated at the end. A portion doesn't wrap around.
+- Influences are in order along the chain, and each point is listed once. A point with no weight is left out, unless a small loop meets it twice and the two weights cancel.
+- A refined value that comes from just one original is an exact copy of it.
+- Colors mix in linear light, weighted by their opacity, and a channel that overshoots is clamped.
+- Rotations turn the short way from each to the next, and are blended as normalized quaternions. If they cancel exactly, the first is used.

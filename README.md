@@ -1,3 +1,100 @@
 # subdivide
 
-A Stet package that refines chains of points, colors or poses under a small table of weights.
+A Stet package that refines a chain of points, colors or poses under a small table of weights. Cutting the corners off a polygon again and again gives a smooth curve, and other weights give fractals. It refines only the part that you ask for, keeps marked corners sharp, says which original points influence each new one, and tests whether a rule is smooth.
+
+Add it with `stet add PATH/TO/THIS/FOLDER local/subdivide`. It uses no ports.
+
+```stet
+import local/subdivide { Curve, Rule }
+import vectors { vec2 }
+
+fn main() {
+  rule = Rule.parse("3/4 1/4; 1/4 3/4")
+  Console.print("{rule.examine().smoothness()}")  // smooth(1)
+
+  square = [vec2(0.0, 0.0), vec2(8.0, 0.0), vec2(8.0, 8.0), vec2(0.0, 8.0)].list()
+  curve = Curve.closed(square, rule, passes: 2, corners: [0])
+
+  // This refines just the first edge. `curve.all()` would refine everything.
+  for sample in curve.portion(curve.index_of(0), curve.index_of(1)) {
+    Console.print("{sample.value.x}, {sample.value.y} from {sample.influences.map(it => it.point)}")
+  }
+}
+```
+```text
+smooth(1)
+0, 0 from [0]
+1, 0 from [0, 1]
+3, 0 from [0, 1]
+5, 0 from [0, 1]
+6.5, 0.5 from [0, 1, 2]
+```
+
+For a picture, build the demo with `stet build demo/main.stet -o tmp/demo`, and run `tmp/demo > tmp/hearts.svg`.
+
+## Rules
+A table's columns stand for neighboring points, and each row blends them into one new point. A pass slides the table along the chain, so two rows double the points and three triple them. The rows go in order along the chain, are all as long as each other, and each sum to exactly one.
+
+| Rule | Table | Verdict |
+|-|-|-|
+| `Rule.chaikin()` | `3/4 1/4; 1/4 3/4` | `smooth(1)` |
+| `Rule.cubic()` | `1/8 3/4 1/8; 0 1/2 1/2` | `smooth(2)` |
+| `Rule.four_point()`, which goes through its points | `0 1 0 0; -1/16 9/16 9/16 -1/16` | `smooth(1)` |
+| A fractal | `0 1 0 0; -1/4 3/4 3/4 -1/4` | It converges, and its smoothness is `undecided` |
+
+`Rule.parse(text)` reads a table, and `Rule.new(rows)` takes lists of `Fraction`. Both fail with a `RuleError`.
+
+`rule.examine()` applies the difference test of Dyn, Gregory and Levin, in exact arithmetic. Its `convergence()` is `:converges` or `:undecided`. Its `smoothness()` is `:smooth(n)`, for at least n continuous derivatives, or `:undecided`. Its `evidence` says how fast each order of differences shrinks. `examine(max_rows: 65_536)` searches further than the default of 4,096.
+
+A verdict is about the rule's effect on numbers and coordinates, away from ends and corners. As with any spline, a smooth rule can still draw a cusp where your points double back.
+
+## Curves
+| Call | What it does |
+|-|-|
+| `Curve.open(points, rule, passes, corners)` | Makes a chain whose ends stay fixed. `corners` is optional, and lists the indexes of other points that do. Nothing is refined yet. |
+| `Curve.closed(points, rule, passes, corners)` | Makes a loop. |
+| `size()` | Counts the refined points. |
+| `at(index)`, `portion(from, to)`, `all()` | Refines one point, those from `from` up to but not including `to`, or all of them. |
+| `index_of(point)` | Finds the first refined point that's at or after an original one. |
+
+Each refined point is a `Sample`, with its `value`, its `position` along the chain (2.5 is halfway from point 2 to point 3) and its `influences`, which are original points and their weights.
+
+These calls fail with a `CurveError` for an index that's out of range, for more than 2^56 points, or if a diverging rule's weights have outgrown floats.
+
+A point's cost grows with the number of passes and not with the chain's length. Ten passes of the four-point rule take about half a second for a million points.
+
+## Values
+F32, F64, `vectors.Vec2`, `Vec3` and `Vec4`, `colors.Color`, and extra/space's `Quat` and `Pose` are all `Blendable`. So is your own type, once it has a weighted average:
+
+```stet
+import local/subdivide { Blendable }
+import vectors { Vec2 }
+
+data Stroke { at: Vec2<F64>, width: F64 }
+
+Stroke is Blendable {
+  fn blend(values: [Stroke], weights: [F64]) -> Stroke {
+    Stroke {
+      at: Vec2<F64>.blend(values.map(stroke => stroke.at), weights),
+      width: F64.blend(values.map(stroke => stroke.width), weights),
+    }
+  }
+}
+```
+
+Each value is blended once, straight from the originals, so a color isn't rounded again with every pass.
+
+## What's proved
+These hold for calls that return. The ones about curves are proved for chains of `Vec2<F64>`, and the code is the same for other values.
+
+- A portion has exactly the samples that you'd get by refining everything and slicing. It can be refined whenever the whole can.
+- Each marked corner, and each end of an open chain, comes back unchanged at `index_of(point)`, under any rule and any number of passes.
+- Every rule's rows sum to exactly one. `Rule.new` accepts every such table that has two or more rows of one length, and no other. Reading a table from text is only tested.
+- A rule is called convergent or smooth only if its differences pass the test exactly, for the curve and for each derivative that the verdict counts. That passing the test implies smoothness is a theorem from the literature, and isn't proved here.
+
+## What's only tested, or checked as it runs
+- The refined values and positions are compared with a model that applies the table pass by pass, on generated rules and chains.
+- A point changes just the values that list it as an influence, and no influence crosses a corner.
+- The test of smoothness finds the known answers for nine well-known rules, and real curves shrink as fast as its evidence says.
+- Blending vectors, colors and poses is tested on examples.
+- On every call, a sample's weights are checked to sum to one, within a millionth.
