@@ -32,10 +32,10 @@ fn main() {
     panel("Colors are refined too", rainbow()),
   ]
 
-  placed = List.filled_by(panels.size, at => moved(panels[at], 300 * (at % 3), 300 * (at / 3)))
+  placed = List.filled_by(panels.size, at => moved(panels[at], 25 + 310 * (at % 3), 300 * (at / 3)))
   picture: Html = """
-    <svg xmlns="http://www.w3.org/2000/svg" width="900" height="600" font-family="sans-serif">
-    <rect width="900" height="600" fill="white"/>{placed}</svg>
+    <svg xmlns="http://www.w3.org/2000/svg" width="950" height="600" font-family="sans-serif">
+    <rect width="950" height="600" fill="white"/>{placed}</svg>
     """
   Console.print(picture.text())
 }
