@@ -52,9 +52,8 @@ fn Stretch.refined(self, rule: Rule) -> Stretch {
   Stretch { inner, corners: @corners, length, is_odd }
 }
 
-// Returns each refined point's position and value.
-fn model(chain: Chain, rule: Rule) -> List<(F64, F64)> {
-  values = chain.values()
+// Returns each refined point's position and value, when the chain's points have these values.
+pub fn model(chain: Chain, values: [F64], rule: Rule) -> List<(F64, F64)> {
   count = values.size
   fixed = List.filled_by(count, at => at).filter(at => chain.is_fixed(at))
   var refined = fixed.map(at => (F64(at), values[at])), stops = copy fixed
@@ -83,7 +82,7 @@ fn model(chain: Chain, rule: Rule) -> List<(F64, F64)> {
 
 fn expect_same_as_model(chain: Chain, rule: Rule) {
   samples = chain.curve(rule).all()
-  expected = model(chain, rule)
+  expected = model(chain, chain.values(), rule)
   expect samples.size == expected.size
   for at, (position, value) in expected {
     expect is_close(samples[at].position, position) and is_close(samples[at].value, value)

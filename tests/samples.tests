@@ -1,6 +1,6 @@
 // Small rules and chains for generated tests.
 
-import subdivide { Curve, Fraction, Rule }
+import subdivide { Blendable, Curve, Fraction, Rule }
 
 type Numerator = Int where -3 <= it <= 8
 type Numerators = List<Numerator> where it.size <= 12
@@ -41,7 +41,7 @@ pub fn Chain.is_fixed(self, at: Int) -> Bool {
 
 pub fn Chain.curve(self, rule: Rule) -> Curve<F64> { @curve_of(@values(), rule) }
 
-pub fn Chain.curve_of(self, values: [F64], rule: Rule) -> Curve<F64> {
+pub fn Chain.curve_of<T: Blendable>(self, values: [T], rule: Rule) -> Curve<T> {
   if @is_closed {
     Curve.closed(copy values, rule, @passes, @marked())
   } else {
