@@ -1,8 +1,11 @@
 // Compares each kind of value with the model, which refines its parts one at a time.
 
+import arrays
+import colors { Color }
 import random { Rng }
 import subdivide { Blendable, Rule }
 import vectors { vec2, vec3, vec4 }
+import extra/space { Pose, Quat }
 import ./model { model }
 import ./samples { Chain, Known, Table, is_close }
 
@@ -60,4 +63,91 @@ test "F32s are refined by the table, alone or in vectors" (chain: Chain, known: 
     found = [alone[at], twos[at].y, threes[at].z, fours[at].w]
     expect found.all(x => (F64(x) - expected).abs() < 1e-4)
   }
+}
+
+fn any_color(edit rng: Rng) -> Color {
+  alpha = [0, 1, 255, rng.below(256)][rng.below(4)]
+  colors.rgb(u8(rng.below(256)), u8(rng.below(256)), u8(rng.below(256))).with_alpha(u8(alpha))
+}
+
+// A value that's halfway between two bytes may round to either.
+fn is_nearest(byte: u8, value: F64) -> Bool {
+  (F64(byte) - value.clamp(0.0, 255.0)).abs() <= 0.5 + 1e-6
+}
+
+fn expect_channel_by_hand(chain: Chain, tints: [Color], rule: Rule, channel: fn(Color) -> u8) {
+  opacity = by_hand(chain, tints, rule, tint => F64(tint.alpha()))
+  light = by_hand(chain, tints, rule, tint => {
+    F64(tint.alpha()) * colors.srgb_to_linear(F64(channel(tint)) / 255.0)
+  })
+
+  for at, color in refined(chain, tints, rule) {
+    expect is_nearest(color.alpha(), opacity[at])
+    if color.alpha() == 0 { continue }  // It can't be seen, and there's no opacity to divide by.
+    shade = colors.linear_to_srgb((light[at] / opacity[at]).clamp(0.0, 1.0))
+    expect is_nearest(channel(color), 255.0 * shade)
+  }
+}
+
+test "a color's light and opacity are refined by the table" (
+  chain: Chain,
+  drawn: Table,
+  seed: u64,
+) {
+  var rng = random.new(seed)
+  tints = chain.points.map(_ => any_color(edit rng))
+  expect_channel_by_hand(chain, tints, drawn.rule(), Color.red)
+  expect_channel_by_hand(chain, tints, drawn.rule(), Color.green)
+  expect_channel_by_hand(chain, tints, drawn.rule(), Color.blue)
+}
+
+// Each turns by under 90 degrees, so any two of these quaternions have signs that agree.
+fn small_turn(edit rng: Rng) -> Quat<F64> {
+  axis = vec3(coordinate(edit rng), coordinate(edit rng), coordinate(edit rng))
+  Quat.from_rotation_vector(axis / 120.0)
+}
+
+// Half of the time, this writes the same rotation with its other sign.
+fn either_sign(turn: Quat<F64>, edit rng: Rng) -> Quat<F64> {
+  if rng.chance(0.5) { turn } else { Quat { parts: arrays.map(turn.parts, part => -part) } }
+}
+
+fn expect_turns_by_hand(found: [Quat<F64>], chain: Chain, turns: [Quat<F64>], rule: Rule) {
+  parts = List.filled_by(4, part => by_hand(chain, turns, rule, turn => turn.parts[part]))
+  expect found.size == parts[0].size
+  for at, turn in found {
+    sum = vec4(parts[0][at], parts[1][at], parts[2][at], parts[3][at])
+    expected = sum / sum.length()
+    unit = vec4(turn.parts[0], turn.parts[1], turn.parts[2], turn.parts[3])
+    expect min((unit - expected).length(), (unit + expected).length()) < 1e-9
+  }
+}
+
+test "a rotation is refined by the table, whichever sign it has" (
+  chain: Chain,
+  drawn: Table,
+  seed: u64,
+) {
+  var rng = random.new(seed)
+  turns = chain.points.map(_ => small_turn(edit rng))
+  found = refined(chain, turns.map(turn => either_sign(turn, edit rng)), drawn.rule())
+  expect_turns_by_hand(found, chain, turns, drawn.rule())
+}
+
+test "a pose's rotation and place are refined by the table" (
+  chain: Chain,
+  drawn: Table,
+  seed: u64,
+) {
+  var rng = random.new(seed)
+  rule = drawn.rule()
+  poses = chain.values().map(x => {
+    Pose { turn: small_turn(edit rng), at: vec3(x, coordinate(edit rng), coordinate(edit rng)) }
+  })
+
+  found = refined(chain, poses, rule).map(pose => pose.turn)
+  expect_turns_by_hand(found, chain, poses.map(pose => pose.turn), rule)
+  expect_part_by_hand(chain, poses, rule, pose => pose.at.x)
+  expect_part_by_hand(chain, poses, rule, pose => pose.at.y)
+  expect_part_by_hand(chain, poses, rule, pose => pose.at.z)
 }
