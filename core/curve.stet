@@ -79,16 +79,16 @@ fn Curve.blend_at(self, place: Int, span: Span?) -> Sample<T>? {
   for share in shares { total += share.weight }
   if not ((total - 1.0).abs() <= weight_tolerance) { return none }  // This catches NaN too.
 
-  // A point that the rule keeps is copied, since blending it alone might round it.
-  values = shares.map(share => @points[share.point])
+  // A lone original is copied, since blending it with itself might round it.
+  influences = merged(shares)
   Sample {
-    value: if values.size == 1 {
-      values[0]
+    value: if influences is [only] {
+      @points[only.point]
     } else {
-      T.blend(values, shares.map(share => share.weight))
+      T.blend(shares.map(share => @points[share.point]), shares.map(share => share.weight))
     },
     position: F64(place) / 2.0 / F64(@layout.per_edge),
-    influences: merged(shares),
+    influences,
   }
 }
 

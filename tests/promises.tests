@@ -49,6 +49,13 @@ test "the listed weights sum to one, and make the value" (chain: Chain, drawn: T
   }
 }
 
+test "a value that comes from one original is an exact copy" (chain: Chain, drawn: Table) {
+  values = chain.values().map(value => value + 0.1)  // Whole numbers would seldom be rounded.
+  for sample in chain.curve_of(values, drawn.rule()).all() {
+    if sample.influences is [only] { expect sample.value == values[only.point] }
+  }
+}
+
 test "no influence crosses a corner" (chain: Chain, drawn: Table) {
   open = Chain { ..chain, is_closed: false }
   for sample in open.curve(drawn.rule()).all() {

@@ -70,6 +70,11 @@ test "a rule that keeps its points keeps them exactly" {
   for at, turn in turns { expect curve.at(curve.index_of(at)).value == turn }
 }
 
+test "a loop of one point keeps it exactly, though the rule meets it several times" {
+  curve = Curve<F64>.closed([0.1], Rule.cubic(), 3, corners: each(List<Int>(), [0].list()))
+  expect curve.all().all(sample => sample.value == 0.1)
+}
+
 data Stroke { at: Vec2<F64>, width: F64 }
 
 Stroke is Blendable {
