@@ -75,12 +75,11 @@ fn Curve.blend_at(self, place: Int, span: Span?) -> Sample<T>? {
   var shares = @stencil.trace(place, @passes, span)
   for edit share in shares { share.point = share.point.floor_mod(@points.size) }
 
-  var total = 0.0
-  for share in shares { total += share.weight }
-  if not ((total - 1.0).abs() <= weight_tolerance) { return none }  // This catches NaN too.
+  // The shares make the value and the influences are what's listed. Each sum rounds differently.
+  influences = merged(shares)
+  if not (is_whole(shares) and is_whole(influences)) { return none }
 
   // A lone original is copied, since blending it with itself might round it.
-  influences = merged(shares)
   Sample {
     value: if influences is [only] {
       @points[only.point]
@@ -110,6 +109,13 @@ pub fn Curve.portion(self, from: Int, to: Int) -> List<Sample<T>> fails CurveErr
 
 // Refines every point.
 pub fn Curve.all(self) -> List<Sample<T>> fails CurveError { @portion(0, @size()) }
+
+// This is false for NaN too.
+fn is_whole(shares: [Influence]) -> Bool {
+  var total = 0.0
+  for share in shares { total += share.weight }
+  (total - 1.0).abs() <= weight_tolerance
+}
 
 // A rule can reach all the way around a small loop, and meet the same point again.
 fn merged(shares: [Influence]) -> List<Influence> {

@@ -137,6 +137,31 @@ test "weights that floats can't hold are refused, and not turned into wrong valu
   expect values(jagged).all(value => (value - 5.0).abs() < 1e-9)
 }
 
+// The second row sums to one, but as floats it loses so many parts in a hundred million.
+fn rule_that_loses(parts: Int) -> Rule {
+  (whole, large) = (100_000_000, 1 << 36)
+  Rule.parse("1 0 0; {large * whole + parts}/{whole} {-large} {whole - parts}/{whole}")
+}
+
+test "weights may be off by a millionth, and no more" {
+  flat: List<F64> = [5.0, 5.0, 5.0]
+  sign = each(1, -1)
+  expect Curve.closed(flat, rule_that_loses(sign * 99), 1).all() succeeds
+  expect Curve.closed(flat, rule_that_loses(sign * 101), 1).all() fails :lost_precision(1)
+}
+
+test "weights that are spoiled when a small loop meets a point twice are refused" {
+  large = 100_000_000_000_000_000
+
+  // From left to right these sum to one, but the first point's two weights add up to just `large`.
+  rule = Rule.parse("1 0 0; {large} {-large} 1")
+  expect Curve<F64>.closed([5.0, 5.0], rule, 1).at(1) fails :lost_precision(1)
+
+  // Here the listed weights would be right, but the value is blended from left to right.
+  reordered = Rule.parse("1 0 0; {large} 1 {-large}")
+  expect Curve<F64>.closed([5.0, 5.0], reordered, 1).at(1) fails :lost_precision(1)
+}
+
 test "each refusal says what's wrong" {
   expect "{CurveError.too_many_points}".contains("2^56")
   expect "{CurveError.no_such_point(4)}" == "the chain has no point 4"
