@@ -34,6 +34,24 @@ test "too small a search leaves a smooth rule undecided" {
   expect Rule.four_point().examine(max_rows: 4).smoothness() == :smooth(1)
 }
 
+// The four-point rule, with this many ten-thousandths in place of its 1/16. It's smooth up to about
+// 0.1927, and the nearer it is to that, the more passes its slopes take to shrink.
+fn tense(tension: Int) -> Rule {
+  (outer, inner) = ("-{tension}/10000", "{5000 + tension}/10000")
+  Rule.parse("0 1 0 0; {outer} {inner} {inner} {outer}")
+}
+
+test "the default search goes as far as 4,096 rows, which is twelve passes" {
+  expect Rule.parse("0 1 0 0; -1/6 2/3 2/3 -1/6").examine().smoothness() == :smooth(1)
+  expect tense(1840).examine().evidence.map(found => found.passes) == [1, 12]
+  expect tense(1840).examine(max_rows: 4095).smoothness() == :undecided
+}
+
+test "a rule that takes thirteen passes needs a longer search than the default" {
+  expect tense(1850).examine().smoothness() == :undecided
+  expect tense(1850).examine(max_rows: 8192).evidence.map(found => found.passes) == [1, 13]
+}
+
 test "straight lines and fractals converge, but aren't called smooth" {
   text = each(
     "1 0; 1/2 1/2",
