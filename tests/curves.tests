@@ -97,6 +97,13 @@ test "a loop with one corner is rounded across its seam" {
   expect values(curve) == [8.0, 4.0, 0.0, 8.0, 13.0, 12.0]
 }
 
+test "influences cross a loop's seam, and stop at the corners on either side of it" {
+  curve = Curve<F64>.closed([0.0; 7].list(), Rule.four_point(), 1, corners: [1, 5])
+  expect shares(curve, 1) == [(6, -0.0625), (0, 0.625), (1, 0.4375)]
+  expect shares(curve, 11) == [(5, 0.4375), (6, 0.625), (0, -0.0625)]
+  expect shares(curve, 13) == [(5, -0.0625), (6, 0.5625), (0, 0.5625), (1, -0.0625)]
+}
+
 test "evenly spaced points stay evenly spaced up to the ends" {
   rule = each(Rule.chaikin(), Rule.cubic(), Rule.four_point())
   curve = Curve.open(List.filled_by(each(2, 3, 7), at => F64(at)), rule, 4)

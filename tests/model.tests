@@ -52,12 +52,19 @@ fn Stretch.refined(self, rule: Rule) -> Stretch {
   Stretch { inner, corners: @corners, length, is_odd }
 }
 
-// Returns each refined point's position and value, when the chain's points have these values.
-pub fn model(chain: Chain, values: [F64], rule: Rule) -> List<(F64, F64)> {
+// Returns each refined point's position and value.
+pub fn model(
+  values: [F64],
+  is_closed: Bool,
+  corners: [Int],
+  rule: Rule,
+  passes: Int,
+) -> List<(F64, F64)> {
   count = values.size
-  fixed = List.filled_by(count, at => at).filter(at => chain.is_fixed(at))
+  ends: List<Int> = if is_closed { [] } else { [0, count - 1] }
+  fixed = List.filled_by(count, at => at).filter(at => corners.has(at) or ends.has(at))
   var refined = fixed.map(at => (F64(at), values[at])), stops = copy fixed
-  if chain.is_closed and count > 0 {
+  if is_closed and count > 0 {
     if fixed.is_empty() { stops.push(0) }
     stops.push(stops[0] + count)
   }
@@ -70,7 +77,7 @@ pub fn model(chain: Chain, values: [F64], rule: Rule) -> List<(F64, F64)> {
       if at > from or fixed.is_empty() { stretch.inner[2 * (at - from)] = values[at % count] }
     }
 
-    for _ in 0..chain.passes { stretch = stretch.refined(rule) }
+    for _ in 0..passes { stretch = stretch.refined(rule) }
     for at, value in stretch.inner {
       position = F64(from) + F64(at * (to - from)) / F64(stretch.length)
       refined.push((if position >= F64(count) { position - F64(count) } else { position }, value))
@@ -82,7 +89,7 @@ pub fn model(chain: Chain, values: [F64], rule: Rule) -> List<(F64, F64)> {
 
 fn expect_same_as_model(chain: Chain, rule: Rule) {
   samples = chain.curve(rule).all()
-  expected = model(chain, chain.values(), rule)
+  expected = model(chain.values(), chain.is_closed, chain.marked(), rule, chain.passes)
   expect samples.size == expected.size
   for at, (position, value) in expected {
     expect is_close(samples[at].position, position) and is_close(samples[at].value, value)

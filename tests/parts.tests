@@ -16,7 +16,8 @@ fn refined<T: Blendable>(chain: Chain, values: [T], rule: Rule) -> List<T> {
 }
 
 fn by_hand<T>(chain: Chain, values: [T], rule: Rule, part: fn(T) -> F64) -> List<F64> {
-  model(chain, values.map(part), rule).map(((_, value)) => value)
+  expected = model(values.map(part), chain.is_closed, chain.marked(), rule, chain.passes)
+  expected.map(((_, value)) => value)
 }
 
 fn expect_part_by_hand<T: Blendable>(chain: Chain, values: [T], rule: Rule, part: fn(T) -> F64) {

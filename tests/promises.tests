@@ -66,6 +66,48 @@ test "no influence crosses a corner" (chain: Chain, drawn: Table) {
   }
 }
 
+test "no influence crosses a corner of a loop" (chain: Chain, drawn: Table) {
+  closed = Chain { ..chain, is_closed: true }
+  corners = closed.marked()
+  for sample in closed.curve(drawn.rule()).all() {
+    // Any two corners cut a loop into two arcs, one of which crosses the seam.
+    for rank, from in corners {
+      for to in corners[rank + 1..] {
+        points = sample.influences.map(share => share.point)
+        if F64(from) <= sample.position <= F64(to) { expect points.all(it => from <= it <= to) }
+        if not (F64(from) < sample.position < F64(to)) {
+          expect points.all(it => it <= from or it >= to)
+        }
+      }
+    }
+  }
+}
+
+// This covers a loop with just one corner too, where every point is on both sides of it.
+test "a loop is the open chain that you get by cutting it at a corner" (
+  chain: Chain,
+  drawn: Table,
+) {
+  closed = Chain { ..chain, is_closed: true }
+  count = chain.points.size
+  curve = closed.curve(drawn.rule())
+  for cut in closed.marked() {
+    points = List.filled_by(count + 1, at => chain.points[(cut + at) % count])
+    corners = List.filled_by(count, at => at).filter(at => points[at].is_corner)
+    open = Curve.open(points.map(point => F64(point.value)), drawn.rule(), chain.passes, corners)
+    expect open.size() == curve.size() + 1
+    for at, expected in open.all() {
+      sample = curve.at((curve.index_of(cut) + at) % curve.size())
+
+      // A lone original is copied, even if the open chain has it at both ends and blends the two.
+      expect sample.value
+        == if sample.influences is [only] { chain.values()[only.point] } else { expected.value }
+      expect sample.influences.map(share => share.point)
+        == Set.of(expected.influences.map(share => (cut + share.point) % count)).keys()
+    }
+  }
+}
+
 test "a symmetric rule draws the same curve backward" (chain: Chain, known: Known) {
   forward = Chain { ..chain, is_closed: false }
   backward = Chain { ..forward, points: chain.points.reversed() }
