@@ -1,6 +1,7 @@
 // Laws about several calls. This file is only here for its proofs, and users can't import it.
 
 import vectors { Vec2 }
+import ./core/curve { are_alike }
 import ./core/smoothness { is_proof }
 import ./subdivide { Curve, Rule }
 
@@ -48,6 +49,48 @@ pub fn closed_corners_stay(
   curve = Curve.closed(copy points, rule, passes, corners) catch _ { return proof_only(true) }
   sample = curve.at(curve.index_of(point)) catch _ { return proof_only(false) }
   proof_only(identical(sample.value, points[point]))
+}
+
+// Move any of the points that a sample doesn't list, and the sample is the same to the last bit.
+pub fn unlisted_points_have_no_effect(
+  points: [Point],
+  moved: [Point],
+  is_closed: Bool,
+  rule: Rule,
+  passes: Size,
+  corners: [Int],
+  index: Int,
+) -> ProofOnly<Bool> {
+  require moved.size == points.size
+
+  claim result
+
+  curve = curve_of(points, is_closed, rule, passes, corners) catch _ { return proof_only(true) }
+  before = curve.at(index) catch _ { return proof_only(true) }
+  other = curve_of(moved, is_closed, rule, passes, corners) catch _ { return proof_only(false) }
+  prove are_alike(curve, other)  // Without this, the proof takes a long search.
+  after = other.at(index) catch _ { return proof_only(false) }
+  proof_only(
+    if every share in before.influences { identical(moved[share.point], points[share.point]) } {
+      identical(after, before)
+    } else {
+      true
+    }
+  )
+}
+
+fn curve_of(
+  points: [Point],
+  is_closed: Bool,
+  rule: Rule,
+  passes: Size,
+  corners: [Int],
+) -> Curve<Point> {
+  if is_closed {
+    Curve.closed(copy points, rule, passes, corners)
+  } else {
+    Curve.open(copy points, rule, passes, corners)
+  }
 }
 
 // A verdict comes with a proof for the curve, and one for each derivative that it speaks of.

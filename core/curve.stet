@@ -72,8 +72,7 @@ pub fn Curve.at(self, index: Int) -> Sample<T> fails CurveError {
 }
 
 fn Curve.blend_at(self, place: Int, span: Span?) -> Sample<T>? {
-  var shares = @stencil.trace(place, @passes, span)
-  for edit share in shares { share.point = share.point.floor_mod(@points.size) }
+  shares = wrapped(@stencil.trace(place, @passes, span), @points.size)
 
   // The shares make the value and the influences are what's listed. Each sum rounds differently.
   influences = merged(shares)
@@ -110,6 +109,12 @@ pub fn Curve.portion(self, from: Int, to: Int) -> List<Sample<T>> fails CurveErr
 // Refines every point.
 pub fn Curve.all(self) -> List<Sample<T>> fails CurveError { @portion(0, @size()) }
 
+// Numbers the points around a loop of `count`, and not along an endless chain.
+fn wrapped(take shares: List<Influence>, count: Size) -> List<Influence> {
+  for edit share in shares { share.point = share.point.floor_mod(count) }
+  shares
+}
+
 // This is false for NaN too.
 fn is_whole(shares: [Influence]) -> Bool {
   var total = 0.0
@@ -119,6 +124,18 @@ fn is_whole(shares: [Influence]) -> Bool {
 
 // A rule can reach all the way around a small loop, and meet the same point again.
 fn merged(shares: [Influence]) -> List<Influence> {
+  claim every share in shares {
+    any listed in result { listed.point == share.point }
+  }
+
+  claim every listed in result {
+    any share in shares { listed.point == share.point }
+  }
+
+  claim every later in 0..result.size {
+    every earlier in 0..later { result[earlier].point != result[later].point }
+  }
+
   var influences = List<Influence>()
   for share in shares {
     match influences.find_where(earlier => earlier.point == share.point) {
@@ -128,4 +145,12 @@ fn merged(shares: [Influence]) -> List<Influence> {
   }
 
   influences
+}
+
+// The two curves differ only in the values of their points.
+pub spec fn are_alike<T: Blendable>(a: Curve<T>, b: Curve<T>) -> Bool {
+  a.points.size == b.points.size
+    and a.passes == b.passes
+    and identical(a.stencil, b.stencil)
+    and identical(a.layout, b.layout)
 }
