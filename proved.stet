@@ -79,6 +79,56 @@ pub fn unlisted_points_have_no_effect(
   )
 }
 
+// A refined point of an open chain is made only from the originals on its own side of a corner.
+pub fn open_corners_stop_influence(
+  points: [Point],
+  rule: Rule,
+  passes: Size,
+  corners: [Int],
+  corner: Int,
+  index: Int,
+) -> ProofOnly<Bool> {
+  require corners.has(corner)
+
+  claim result
+
+  curve = Curve.open(copy points, rule, passes, corners) catch _ { return proof_only(true) }
+  sample = curve.at(index) catch _ { return proof_only(true) }
+  cut = curve.index_of(corner) catch _ { return proof_only(false) }
+  proof_only(
+    every share in sample.influences {
+      (if index <= cut { share.point <= corner }) and (if index >= cut { share.point >= corner })
+    }
+  )
+}
+
+// Any two corners cut a loop into two arcs, one of which crosses the seam. A refined point is made
+// only from the originals of its own arc.
+pub fn closed_corners_stop_influence(
+  points: [Point],
+  rule: Rule,
+  passes: Size,
+  corners: [Int],
+  from: Int,
+  to: Int,
+  index: Int,
+) -> ProofOnly<Bool> {
+  require corners.has(from), corners.has(to), from < to
+
+  claim result
+
+  curve = Curve.closed(copy points, rule, passes, corners) catch _ { return proof_only(true) }
+  sample = curve.at(index) catch _ { return proof_only(true) }
+  start = curve.index_of(from) catch _ { return proof_only(false) }
+  end = curve.index_of(to) catch _ { return proof_only(false) }
+  proof_only(
+    every share in sample.influences {
+      (if start <= index <= end { from <= share.point <= to })
+        and (if index <= start or index >= end { share.point <= from or share.point >= to })
+    }
+  )
+}
+
 fn curve_of(
   points: [Point],
   is_closed: Bool,

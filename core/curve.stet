@@ -10,6 +10,8 @@ import ./stencil { Influence, Span, Stencil }
 const weight_tolerance = 1e-6
 
 pub type Curve<T: Blendable> { points: List<T>, stencil: Stencil, passes: Size, layout: Layout }
+  claim @layout.point_count == @points.size
+  claim if @passes == 0 { @layout.per_edge == 1 }
 
 // A refined point.
 pub data Sample<T: Blendable> {
@@ -72,6 +74,13 @@ pub fn Curve.at(self, index: Int) -> Sample<T> fails CurveError {
 }
 
 fn Curve.blend_at(self, place: Int, span: Span?) -> Sample<T>? {
+  claim if result is some(sample)
+      and span is some(ends)
+      and -@points.size <= ends.from <= ends.to < 2 * @points.size
+      and (@passes > 0 or 2 * ends.from <= place <= 2 * ends.to) {
+    every share in sample.influences { is_within(share.point, ends, @points.size) }
+  }
+
   shares = wrapped(@stencil.trace(place, @passes, span), @points.size)
 
   // The shares make the value and the influences are what's listed. Each sum rounds differently.
@@ -111,6 +120,9 @@ pub fn Curve.all(self) -> List<Sample<T>> fails CurveError { @portion(0, @size()
 
 // Numbers the points around a loop of `count`, and not along an endless chain.
 fn wrapped(take shares: List<Influence>, count: Size) -> List<Influence> {
+  claim result.size == (old shares).size
+  claim every at, share in result { share.point == (old shares)[at].point.floor_mod(count) }
+
   for edit share in shares { share.point = share.point.floor_mod(count) }
   shares
 }
@@ -153,4 +165,12 @@ pub spec fn are_alike<T: Blendable>(a: Curve<T>, b: Curve<T>) -> Bool {
     and a.passes == b.passes
     and identical(a.stencil, b.stencil)
     and identical(a.layout, b.layout)
+}
+
+// On a loop of `count` points, a span may reach back or on across the seam.
+spec fn is_within(point: Int, span: Span, count: Int) -> Bool {
+  0 <= point < count
+    and (span.from <= point <= span.to
+      or span.from <= point - count <= span.to
+      or span.from <= point + count <= span.to)
 }

@@ -36,6 +36,8 @@ pub type Layout {
       and 0 <= corner.index < @size
       and corner.index == corner.point * @per_edge + @parity * rank
   }
+  claim @per_edge >= 1 and 0 <= @parity <= 1
+  claim @size <= @point_count * @per_edge + @parity * @corners.size
   claim every later in 0..@corners.size {
     every earlier in 0..later {
       @corners[earlier].point < @corners[later].point
@@ -64,11 +66,13 @@ pub fn Layout.new(
   }
 
   claim if succeeds {
-    result.point_count == point_count and every point in marked { result.is_fixed(point) }
+    result.point_count == point_count
+      and result.per_edge == per_edge
+      and every point in marked { result.is_fixed(point) }
   }
 
   claim if succeeds and shape == :open and point_count > 0 {
-    result.is_fixed(0) and result.is_fixed(point_count - 1)
+    result.has_corner_at(0, 0) and result.has_corner_at(point_count - 1, result.size - 1)
   }
 
   for point in marked {
@@ -80,6 +84,14 @@ pub fn Layout.new(
   if has_ends { fixed.extend([0, point_count - 1]) }
   fixed.sort()
   fixed.dedup()
+  prove every point in fixed { 0 <= point < point_count }
+  prove every point in marked { fixed.has(point) }
+  prove every later in 0..fixed.size {
+    every earlier in 0..later { fixed[earlier] < fixed[later] }
+  }
+
+  prove if has_ends { fixed.has(0) and fixed.has(point_count - 1) }
+  prove if has_ends { fixed[0] == 0 and fixed[fixed.size - 1] == point_count - 1 }
 
   edges = if has_ends { point_count - 1 } else { point_count }
   extra = if parity == 1 { fixed.size } else if has_ends { 1 } else { 0 }
@@ -88,7 +100,18 @@ pub fn Layout.new(
 
   var corners = List<Corner>()
   for rank, point in fixed {
+    invariant corners.size == rank
+    invariant every done, corner in corners {
+      corner.point == fixed[done] and corner.index == fixed[done] * per_edge + parity * done
+    }
+
     corners.push(Corner { point, index: point * per_edge + parity * rank })
+  }
+
+  prove if has_ends { corners[0].point == 0 and corners[0].index == 0 }
+  prove if has_ends {
+    corners[corners.size - 1].point == point_count - 1
+      and corners[corners.size - 1].index == count - 1
   }
 
   Layout { point_count, per_edge, parity, corners, size: Int(count) }
@@ -105,6 +128,15 @@ pub fn Layout.index_of(self, point: Int) -> Int fails CurveError {
 pub fn Layout.locate(self, index: Int) -> Spot fails CurveError {
   claim every point: Int {
     if @has_corner_at(point, index) { succeeds and result is :corner(found) and found == point }
+  }
+
+  claim if succeeds and result is :corner(point) { @has_corner_at(point, index) }
+  claim if succeeds and result is :place(place, some(span)) {
+    2 * span.from * @per_edge <= place <= 2 * span.to * @per_edge and span.from <= span.to
+  }
+
+  claim if succeeds and result is :place(_, found) {
+    every corner in @corners { found is some(span) and @keeps_out(span, index, corner) }
   }
 
   if not (0 <= index < @size) { fail :no_such_sample(index) }
@@ -130,4 +162,13 @@ pub spec fn Layout.is_fixed(self, point: Int) -> Bool {
 
 pub spec fn Layout.has_corner_at(self, point: Int, index: Int) -> Bool {
   any corner in @corners { corner.point == point and corner.index == index }
+}
+
+// The span around the refined point `index` stops at or before the corner, in both directions.
+spec fn Layout.keeps_out(self, span: Span, index: Int, corner: Corner) -> Bool {
+  if corner.index < index {
+    corner.point <= span.from and span.to <= corner.point + @point_count
+  } else {
+    corner.index > index and corner.point - @point_count <= span.from and span.to <= corner.point
+  }
 }

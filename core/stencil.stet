@@ -58,9 +58,23 @@ pub fn Stencil.parity(self, passes: Int) -> Int {
 // Returns the originals that make up the point at `place`, in order along the chain. They're
 // numbered as if the chain went on forever in both directions.
 pub fn Stencil.trace(self, place: Int, passes: Size, span: Span?) -> List<Influence> {
+  // Each pass keeps the shares within the span. With no passes, the place has to be there already.
+  claim if span is some(ends)
+      and ends.from <= ends.to
+      and (passes > 0 or 2 * ends.from <= place <= 2 * ends.to) {
+    every share in result { ends.from <= share.point <= ends.to }
+  }
+
   var window = Window { first: place, weights: [1.0] }, corners = CornerShares {}
   var places_per_edge = 2 * @rows.size.pow(passes)
   for pass in reverse 0..passes {
+    invariant places_per_edge == 2 * @rows.size.power(pass)
+    invariant if pass == passes {
+      window.first == place and window.weights.size == 1
+    } else if span is some(ends) {
+      window.is_between(ends.from * places_per_edge, ends.to * places_per_edge)
+    }
+
     if window.weights.is_empty() { break }  // The corners have taken it all.
     window = @step_back(window, @parity(pass))
     places_per_edge /= @rows.size
@@ -108,6 +122,8 @@ fn Stencil.step_back(self, window: Window, parity: Int) -> Window {
 // can reach past a short span's image too, so the images repeat, moving on by
 // `2 * (end corner - start corner)` with each lap.
 fn Window.fold(edit self, start: Int, end: Int, edit corners: CornerShares) {
+  claim @is_between(start, end)
+
   last = @first + 2 * (@weights.size - 1)
   if start < @first and last < end { return }
 
@@ -132,4 +148,8 @@ fn Window.fold(edit self, start: Int, end: Int, edit corners: CornerShares) {
     @weights.grow_to(at + 1, 0.0)
     @weights[at] += share
   }
+}
+
+spec fn Window.is_between(self, start: Int, end: Int) -> Bool {
+  @weights.is_empty() or (start < @first and @first + 2 * (@weights.size - 1) < end)
 }
