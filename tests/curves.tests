@@ -42,6 +42,13 @@ test "a point lists the originals that it's blended from" {
   expect shares(curve, 5) == [(1, 0.625), (2, 0.375)]
 }
 
+test "a point with a tiny weight still counts, and is listed" {
+  whole = 1 << 62
+  rule = Rule.parse("1 0; {whole - 1}/{whole} 1/{whole}")
+  curve = Curve<F64>.open([0.0, F64(whole)], rule, 1)
+  expect curve.at(1).value == 1.0 and shares(curve, 1) == [(0, 1.0), (1, 1.0 / F64(whole))]
+}
+
 test "a point that's met twice around a small loop is listed once" {
   curve = Curve<F64>.closed([0.0; 3].list(), Rule.four_point(), 1)
   expect shares(curve, 1) == [(2, -0.125), (0, 0.5625), (1, 0.5625)]
@@ -114,6 +121,11 @@ test "an open chain of one point or none stays as it is" {
   rule = each(Rule.chaikin(), Rule.cubic())
   expect values(Curve<F64>.open([7.0], rule, 3)) == [7.0]
   expect Curve<F64>.open([], rule, 3).all().is_empty()
+}
+
+test "an edge may have 2^56 points and no more, even if the chain has no edges" {
+  expect values(Curve<F64>.open([7.0], Rule.cubic(), 56)) == [7.0]
+  expect Curve<F64>.open([7.0], Rule.cubic(), 57) fails :too_many_points
 }
 
 test "a corner has to be one of the points" {

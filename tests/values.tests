@@ -24,6 +24,11 @@ test "colors mix as light, and a transparent one adds no tint" {
   expect midpoint(red.with_alpha(0), green.with_alpha(0)) == colors.rgb(188, 188, 0).with_alpha(0)
 }
 
+test "colors that are all transparent still mix by their weights" {
+  clear = [colors.rgb(255, 0, 0), colors.rgb(0, 255, 0)].map(color => color.with_alpha(0))
+  expect Curve.open(clear, Rule.chaikin(), 1).at(1).value == colors.rgb(225, 137, 0).with_alpha(0)
+}
+
 test "a chain of one color keeps that color" (red: u8, green: u8, blue: u8, alpha: u8) {
   color = colors.rgb(red, green, blue).with_alpha(alpha)
   curve = Curve.open(List.filled(4, color), Rule.four_point(), 3)
@@ -49,6 +54,12 @@ test "a pose turns the short way around" {
   from = Pose { turn: heading(350.0), at: vec3(0.0, 0.0, 0.0) }
   to = Pose { turn: heading(30.0), at: vec3(2.0, 4.0, 6.0) }
   expect is_heading(midpoint(from, to).turn, 10.0) and midpoint(from, to).at == vec3(1.0, 2.0, 3.0)
+}
+
+test "rotations turn the short way, even when it's only just shorter" {
+  (start, turn) = (each(0.0, 100.0, 350.0), each(1.0, 90.0, 179.9, 180.1, 270.0, 359.0))
+  short = if turn < 180.0 { turn } else { turn - 360.0 }
+  expect is_heading(midpoint(heading(start), heading(start + turn)), start + short / 2.0)
 }
 
 test "a loop of three rotations makes a steady full turn" {
