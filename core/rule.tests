@@ -30,7 +30,7 @@ test "a table needs two rows of the same length" {
 }
 
 test "a word that isn't a fraction is named" {
-  word = each("x", "0.5", "1/0", "1/-2", "1/", "/2", "1/2/3", "99999999999999999999")
+  word = each("x", "0.5", "0,5", "1/0", "1/-2", "1/", "/2", "1/2/3", "99999999999999999999")
   expect Rule.parse("1 0; {word} 1/2") fails :not_a_fraction(word)
 }
 
@@ -44,4 +44,47 @@ test "each refusal says what's wrong" {
 test "the mask is the usual one from the textbooks" {
   expect Rule.chaikin().mask().map(weight => "{weight}") == ["1/4", "3/4", "3/4", "1/4"]
   expect Rule.cubic().mask().map(weight => "{weight}") == ["1/8", "1/2", "3/4", "1/2", "1/8", "0"]
+}
+
+type Weights = List<Fraction> where it.size <= 6
+type Rows = List<Weights> where 2 <= it.size <= 9
+
+// What each weight adds is taken back, so the row sums to one however large their parts are.
+fn balanced(weights: [Fraction], width: Int) -> List<Fraction> {
+  var row: List<Fraction> = [Fraction { numerator: 1 }]
+  for weight in weights {
+    // The lowest Int has no negative, so this takes it back in two steps.
+    half = weight.numerator / 2
+    row.push(weight)
+    row.push(Fraction { ..weight, numerator: -half })
+    row.push(Fraction { ..weight, numerator: half - weight.numerator })
+  }
+
+  row.grow_to(width, Fraction { numerator: 0 })
+  row
+}
+
+fn written(rows: [List<Fraction>], row_end: Str) -> Text {
+  rows.map(row => row.map(it => "{it.numerator}/{it.denominator}").join(" ")).join(row_end)
+}
+
+test "any table that sums to one is read just as it's written" (drawn: Rows) {
+  rows = drawn.map(weights => balanced(weights, 19))
+  rule = Rule.parse(written(rows, each(";", "\n", " ;\r\n")))
+  expect rule.rows == rows and Rule.parse("{rule}") == rule
+}
+
+test "a text is refused if any row is off by the least amount" (
+  drawn: Rows,
+  row: u8,
+  is_over: Bool,
+) {
+  var rows = drawn.map(weights => balanced(weights, 20))
+  spoiled = Int(row) % rows.size
+  rows[spoiled][19] = Fraction {
+    numerator: if is_over { 1 } else { -1 },
+    denominator: Int.max_value(),
+  }
+
+  expect Rule.parse(written(rows, ";")) fails :sum_is_not_one(spoiled)
 }
