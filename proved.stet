@@ -159,3 +159,12 @@ pub fn verdicts_are_proved(rule: Rule, max_rows: Size) -> ProofOnly<Bool> {
       }
   )
 }
+
+// README.md gives this default.
+pub fn default_search_is_4096_rows(rule: Rule) -> ProofOnly<Bool> {
+  claim result
+
+  by_default = rule.examine()
+  by_name = rule.examine(max_rows: 4096)
+  proof_only(identical(by_default, by_name))
+}

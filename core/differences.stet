@@ -105,15 +105,29 @@ pub fn greatest_gain(mask: [Integer], rows: Int) -> Integer {
     row_gain(exact(mask), rows, row, mask.size) <= result.value()
   }
 
+  claim any row in 0..rows {
+    row_gain(exact(mask), rows, row, mask.size) == result.value()
+  }
+
   var gains = List.filled(rows, Integer.from_int(0))
   for at, weight in mask {
     invariant every row, gain in gains { gain.value() == row_gain(exact(mask), rows, row, at) }
+    invariant every gain in gains { gain.value() >= 0 }
 
     gains[at % rows] = gains[at % rows].add(weight.abs())
   }
 
   var greatest = Integer.from_int(0)
-  for gain in gains {
+  spec var best = 0
+  for row, gain in gains {
+    invariant 0 <= best < rows and greatest.value() >= 0
+    invariant if row == 0 {
+      best == 0 and greatest.value() == 0
+    } else {
+      gains[best].value() == greatest.value()
+    }
+
+    spec best = if gain.value() > greatest.value() { row } else { best }
     if gain.compare(greatest) > 0 { greatest = gain }
   }
 

@@ -69,11 +69,24 @@ fn find_shrinking(mask: [Integer], denominator: Integer, arity: Int, max_rows: S
       and shrinks(exact(mask), denominator.value(), arity, found.passes)
   }
 
+  // It tries every number of passes that `max_rows` allows, and no others.
+  claim if result is some(found) { is_allowed(found.passes, arity, max_rows) }
+  claim every tried: Int {
+    if result is none and is_allowed(tried, arity, max_rows) {
+      not shrinks(exact(mask), denominator.value(), arity, tried)
+    }
+  }
+
   var passes = 1, rows = arity, repeated = copy mask, whole = copy denominator
   loop {
     invariant passes >= 1 and rows == arity.power(passes) and rows >= 1
     invariant whole.value() == denominator.value().power(passes)
     invariant exact(repeated) == after_passes(exact(mask), arity, passes)
+    invariant is_allowed(passes, arity, max_rows)
+    invariant every tried in 1..passes {
+      not shrinks(exact(mask), denominator.value(), arity, tried)
+    }
+
     decreases max(max_rows - rows, 0)
 
     gain = differences.greatest_gain(repeated, rows)
@@ -82,12 +95,21 @@ fn find_shrinking(mask: [Integer], denominator: Integer, arity: Int, max_rows: S
       return Evidence { numerators: copy mask, denominator, passes, shrink }
     }
 
+    prove not shrinks(exact(mask), denominator.value(), arity, passes)
+    prove every tried: Int {
+      if tried > passes { arity.power(tried) >= rows * arity }
+    }
+
     if rows > max_rows / arity { return none }
     passes += 1
     rows *= arity
     repeated = differences.refine(repeated, mask, arity)
     whole = whole.mul(denominator)
   }
+}
+
+spec fn is_allowed(passes: Int, arity: Int, max_rows: Int) -> Bool {
+  passes == 1 or (passes > 1 and arity.power(passes) <= max_rows)
 }
 
 // Each piece of evidence is about the differences of the one before, starting from the rule's own
