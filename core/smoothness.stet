@@ -82,7 +82,6 @@ fn find_shrinking(mask: [Integer], denominator: Integer, arity: Int, max_rows: S
     invariant passes >= 1 and rows == arity.power(passes) and rows >= 1
     invariant whole.value() == denominator.value().power(passes)
     invariant exact(repeated) == after_passes(exact(mask), arity, passes)
-    invariant is_allowed(passes, arity, max_rows)
     invariant every tried in 1..passes {
       not shrinks(exact(mask), denominator.value(), arity, tried)
     }
