@@ -93,6 +93,14 @@ fn averaged(rule: Rule) -> Rule {
   Rule(sums.map(row => row.map(numerator => Fraction { numerator, denominator })))
 }
 
+test "a B-spline has one derivative fewer than its degree, however high that is" {
+  var rule = averaged(Rule.parse(each("1; 1", "1; 1; 1")))
+  for degree in 2..=12 {
+    rule = averaged(rule)
+    expect rule.examine(max_rows: 16).smoothness() == :smooth(degree - 1)
+  }
+}
+
 fn largest_difference(values: [F64], order: Int) -> F64 {
   var rest = copy values, largest = 0.0
   for _ in 0..order {
