@@ -89,12 +89,17 @@ These hold for calls that return. The ones about curves are proved for chains of
 
 - A portion has exactly the samples that you'd get by refining everything and slicing. It can be refined whenever the whole can.
 - Each marked corner, and each end of an open chain, comes back unchanged at `index_of(point)`, under any rule and any number of passes.
+- Moving points that a sample doesn't list as influences leaves that sample the same, to the last bit.
+- No influence crosses a corner. On an open chain, a sample lists only points on its own side of each corner. On a loop, any two corners make two arcs, one of them across the seam, and a sample lists only points of its own arc. That says nothing about a loop with just one corner, which is only tested.
 - Every rule's rows sum to exactly one. `Rule.new` accepts every such table that has two or more rows of one length, and no other. Reading a table from text is only tested.
 - A rule is called convergent or smooth only if its differences pass the test exactly, for the curve and for each derivative that the verdict counts. That passing the test implies smoothness is a theorem from the literature, and isn't proved here.
+- `examine()` gives the same answer as `examine(max_rows: 4096)`. Its search of one order of differences tries a single pass, and then every number of passes that the limit allows, before it gives up. That each order reaches that search, with your limit, is only tested.
 
 ## What's only tested, or checked as it runs
-- The refined values and positions are compared with a model that applies the table pass by pass, on generated rules and chains.
-- A point changes just the values that list it as an influence, and no influence crosses a corner.
-- The test of smoothness finds the known answers for nine well-known rules, and real curves shrink as fast as its evidence says.
-- Blending vectors, colors and poses is tested on examples.
-- On every call, a sample's weights are checked to sum to one, within a millionth.
+- The refined values and positions are compared with a model that applies the table pass by pass, on generated rules and chains. For F64s, that goes up to 24 points, and ten passes or 1,024 points to an edge. Beyond that, points on a cubic are tested to stay on it for up to 52 passes.
+- F32s, vectors, colors, rotations and poses are compared with the same model, part by part, on up to six points and three passes. The colors' sRGB curve comes from Stet's `colors`, in both the code and the model.
+- A listed point does affect the value, it's listed once, and the listed weights make the value. A value that has one original is an exact copy of it.
+- A loop gives the values of the open chain that you'd get by cutting it at a corner, even if that's its only one.
+- Generated tables are read from text just as they're written, and are refused if a row's sum is off.
+- The test of smoothness finds the known answers for nine well-known rules and for B-splines up to degree twelve, and real curves shrink as fast as its evidence says.
+- On every call, a sample's weights are checked to sum to one, within a millionth. That catches weights that have outgrown floats, but it doesn't bound the rounding in the value.
