@@ -1,6 +1,5 @@
 // Compares each kind of value with the model, which refines its parts one at a time.
 
-import arrays
 import colors { Color }
 import random { Rng }
 import subdivide { Blendable, Rule }
@@ -110,7 +109,12 @@ fn small_turn(edit rng: Rng) -> Quat<F64> {
 
 // Half of the time, this writes the same rotation with its other sign.
 fn either_sign(turn: Quat<F64>, edit rng: Rng) -> Quat<F64> {
-  if rng.chance(0.5) { turn } else { Quat { parts: arrays.map(turn.parts, part => -part) } }
+  var written = turn
+  if rng.chance(0.5) {
+    for edit part in written.parts { part = -part }
+  }
+
+  written
 }
 
 fn expect_turns_by_hand(found: [Quat<F64>], chain: Chain, turns: [Quat<F64>], rule: Rule) {
