@@ -62,6 +62,15 @@ test "rotations turn the short way, even when it's only just shorter" {
   expect is_heading(midpoint(heading(start), heading(start + turn)), start + short / 2.0)
 }
 
+test "a half turn goes all one way, however the rotation before it is written" {
+  half_turn = Quat<F64> { parts: [0.0, 0.0, 1.0, 0.0] }
+  turns = [heading(each(-10.0, 350.0)), Quat<F64>.identity(), half_turn, heading(190.0)].list()
+  curve = Curve.open(turns, Rule.chaikin(), 3)
+  for sample in curve.portion(curve.index_of(1), curve.index_of(2)) {
+    expect is_heading(sample.value, 180.0 * (sample.position - 1.0), within_degrees: 10.0)
+  }
+}
+
 test "a loop of three rotations makes a steady full turn" {
   turns = [0.0, 120.0, 240.0].map(heading)
   for sample in Curve.closed(turns, each(Rule.cubic(), Rule.four_point()), 4).all() {
