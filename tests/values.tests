@@ -1,9 +1,11 @@
 // Chains of each kind of value.
 
 import colors
+import random { Rng }
 import subdivide { Blendable, Curve, Rule }
 import vectors { Vec2, vec2, vec3, vec4 }
 import extra/space { Pose, Quat }
+import ./samples { Chain, Known }
 
 fn midpoint<T: Blendable>(take a: T, take b: T) -> T {
   Curve<T>.open([a, b], Rule.cubic(), 1).at(1).value
@@ -68,6 +70,28 @@ test "a half turn goes all one way, however the rotation before it is written" {
   curve = Curve.open(turns, Rule.chaikin(), 3)
   for sample in curve.portion(curve.index_of(1), curve.index_of(2)) {
     expect is_heading(sample.value, 180.0 * (sample.position - 1.0), within_degrees: 10.0)
+  }
+}
+
+// These are often equal, opposite or exactly a half turn apart.
+fn square_turn(edit rng: Rng) -> Quat<F64> {
+  var turn = Quat<F64> { parts: [0.0; 4] }
+  for edit part in turn.parts { part = F64(rng.below(3) - 1) }
+  turn.normalize() else Quat.identity()
+}
+
+fn degrees_between(a: Quat<F64>, b: Quat<F64>) -> F64 {
+  a.inverse().times(b).to_rotation_vector().length().to_degrees()
+}
+
+// No edge turns by more than 180 degrees, so 360 for each leaves room to speed up and slow down.
+test "rotations never jump under a smooth rule" (chain: Chain, known: Known, seed: u64) {
+  var rng = random.new(seed)
+  turns = chain.points.map(_ => square_turn(edit rng))
+  samples = Chain { ..chain, passes: 3 }.curve_of(turns, known.rule()).all()
+  for at in 1..samples.size {
+    (before, after) = (samples[at - 1], samples[at])
+    expect degrees_between(before.value, after.value) <= 360.0 * (after.position - before.position)
   }
 }
 
