@@ -21,4 +21,4 @@
 - Influences are in order along the chain, and each point is listed once. A point with no weight is left out, unless a small loop meets it twice and the two weights cancel.
 - A refined value that comes from just one original is an exact copy of it.
 - Colors mix in linear light, weighted by their opacity, and a channel that overshoots is clamped.
-- Rotations turn the short way from each influence to the next, skipping any point that has no weight, and are blended as normalized quaternions. If they cancel exactly, the first is used.
+- Rotations turn the short way from each influence to the next, skipping any point that has no weight, and are blended as normalized quaternions. An exact half turn goes the way that its two quaternions' signs say. If they cancel exactly, the first is used.

@@ -71,13 +71,15 @@ fn blend_channel(values: [Color], weights: [F64], channel: fn(Color) -> u8) -> u
 fn nearest_byte(value: F64) -> u8 { u8(value.round().to_int_clamped(0, 255)) }
 
 // A quaternion and its negative are the same rotation. Each gets the sign that's nearer to the one
-// before it, so that the blend turns the short way between neighbors.
+// before it, so that the blend turns the short way between neighbors. At exactly a half turn,
+// neither is nearer. So it's the pair as written that decides, and every sample agrees on the way.
 Quat<T: Float> is Blendable {
   fn blend(values: [Quat<T>], weights: [F64]) -> Quat<T> {
-    var aligned =
-      values.map(turn => vectors.vec4(turn.parts[0], turn.parts[1], turn.parts[2], turn.parts[3]))
-    for at in 1..aligned.size {
-      if aligned[at].to_f64().dot(aligned[at - 1].to_f64()) < 0.0 { aligned[at] = -aligned[at] }
+    var aligned = values.map(as_vector), is_flipped = false
+    for at in 1..values.size {
+      agreement = as_vector(values[at]).to_f64().dot(as_vector(values[at - 1]).to_f64())
+      if agreement < 0.0 { is_flipped = not is_flipped }
+      if is_flipped { aligned[at] = -aligned[at] }
     }
 
     sum = Vec4<T>.blend(aligned, weights)
@@ -86,6 +88,10 @@ Quat<T: Float> is Blendable {
     unit = sum / sum.length()
     Quat { parts: [unit.x, unit.y, unit.z, unit.w] }
   }
+}
+
+fn as_vector<T: Float>(turn: Quat<T>) -> Vec4<T> {
+  vectors.vec4(turn.parts[0], turn.parts[1], turn.parts[2], turn.parts[3])
 }
 
 Pose<T: Float> is Blendable {
