@@ -108,6 +108,19 @@ test "rotations that cancel out still give a rotation" {
   expect Quat<F64>.blend([still, flipped, back], [0.5, 0.0, 0.5]) == still
 }
 
+test "rotations that all but cancel out still give a rotation" {
+  parts: List<[F32; 4]> = [
+    [1.0, 0.0, 0.0, 0.0],
+    [0.0, 1.0, 0.0, 0.0],
+    [-1.0, 0.0, each(2e-22, 1e-30), 0.0],
+    [0.0, -1.0, 0.0, 0.0],
+  ]
+
+  turns = parts.map(written => Quat<F32> { parts: written })
+  curve = Curve.closed(turns, Rule.parse("1/4 1/4 1/4 1/4; 1/4 1/4 1/4 1/4"), 1)
+  expect curve.at(0).value == Quat<F32> { parts: [0.0, 0.0, 1.0, 0.0] }
+}
+
 test "a rule that keeps its points keeps them exactly" {
   turns = [10.0, 47.0, 101.0, 163.0, 222.0].map(heading)
   curve = Curve.closed(turns, Rule.four_point(), 5)
