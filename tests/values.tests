@@ -121,6 +121,23 @@ test "rotations that all but cancel out still give a rotation" {
   expect curve.at(0).value == Quat<F32> { parts: [0.0, 0.0, 1.0, 0.0] }
 }
 
+test "a blend of rotations is a rotation, however little of them is left" (seed: u64) {
+  var rng = random.new(seed)
+  lap = [[1.0, 0.0], [0.0, 1.0], [-1.0, 0.0], [0.0, -1.0]]
+  for halvings in 1..=1074 {
+    stray = 0.5.powi(halvings)
+    turns = lap.map(([a, b]) => {
+      turn = Quat<F64> { parts: [a, b, stray * rng.float(), stray * rng.float()] }
+      turn.normalize() else panic("it isn't zero")
+    })
+
+    wide = Quat<F64>.blend(turns, [0.25; 4])
+    narrow = Quat<F32>.blend(turns.map(turn => turn.to_f32()), [0.25; 4])
+    expect (wide.parts.sum(part => part * part) - 1.0).abs() < 1e-12
+    expect (narrow.parts.sum(part => F64(part * part)) - 1.0).abs() < 1e-6
+  }
+}
+
 test "a rule that keeps its points keeps them exactly" {
   turns = [10.0, 47.0, 101.0, 163.0, 222.0].map(heading)
   curve = Curve.closed(turns, Rule.four_point(), 5)
