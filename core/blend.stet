@@ -83,9 +83,11 @@ Quat<T: Float> is Blendable {
     }
 
     sum = Vec4<T>.blend(aligned, weights)
-    if sum == Vec4<T>.zero() { return values[0] }  // They cancel, so any rotation is as good.
+    if sum.to_f64() == Vec4<F64>.zero() { return values[0] }  // They cancel, so any will do.
 
-    unit = sum / sum.length()
+    // If they nearly cancel, the sum's own length would underflow.
+    scaled = sum / T(sum.to_f64().max_abs_component())
+    unit = scaled / scaled.length()
     Quat { parts: [unit.x, unit.y, unit.z, unit.w] }
   }
 }
