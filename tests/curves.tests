@@ -156,6 +156,15 @@ test "weights that floats can't hold are refused, and not turned into wrong valu
   expect values(jagged).all(value => (value - 5.0).abs() < 1e-9)
 }
 
+test "weights that would swamp a value are refused, even if floats hold them exactly" {
+  flat: List<F64> = [0.1, 0.1, 0.1]
+  last = (1 << 53) - 1
+  expect Curve.closed(flat, Rule.parse("1 0; 2 -1"), 53).at(last) fails :lost_precision(last)
+
+  steep = Rule.parse("1 0; 1000000000000001 -1000000000000000")
+  expect Curve.closed(flat, steep, 1).at(1) fails :lost_precision(1)
+}
+
 // The second row sums to one, but as floats it loses so many parts in a hundred million.
 fn rule_that_loses(parts: Int) -> Rule {
   (whole, large) = (100_000_000, 1 << 36)
