@@ -15,9 +15,9 @@ fn Stretch.value(self, at: Int) -> F64 {
 }
 
 // How many half steps a weight's new point is from its old one, before the table is centered.
-fn reach(rule: Rule, row: Int, column: Int) -> Int { 2 * (row - rule.rows.size * column) }
+pub fn reach(rule: Rule, row: Int, column: Int) -> Int { 2 * (row - rule.rows.size * column) }
 
-fn centering(rule: Rule) -> Int {
+pub fn centering(rule: Rule) -> Int {
   var all = List<Int>(), copies = List<Int>()
   for row, weights in rule.rows {
     for column, weight in weights {

@@ -1,6 +1,6 @@
 // Small rules and chains for generated tests.
 
-import subdivide { Blendable, Curve, Fraction, Rule }
+import subdivide { Blendable, Curve, Denominator, Fraction, Rule }
 
 type Numerator = Int where -3 <= it <= 8
 type Numerators = List<Numerator> where it.size <= 12
@@ -12,14 +12,16 @@ type Passes = Int where 0 <= it <= 3
 // Any small table, which will seldom be symmetric or converge.
 pub data Table { arity: Arity, width: Width, parts: Parts, numerators: Numerators }
 
+pub fn Table.rule(self) -> Rule { @rule_over(@parts) }
+
 // The last weight of each row is whatever makes it sum to one.
-pub fn Table.rule(self) -> Rule {
+pub fn Table.rule_over(self, denominator: Denominator) -> Rule {
   var rows = List<List<Fraction>>()
   for row in 0..@arity {
     var numerators =
       List.filled_by(@width - 1, at => Int(@numerators.get(at * @arity + row) else 0))
-    numerators.push(@parts - numerators.sum())
-    rows.push(numerators.map(numerator => Fraction { numerator, denominator: @parts }))
+    numerators.push(denominator - numerators.sum())
+    rows.push(numerators.map(numerator => Fraction { numerator, denominator }))
   }
 
   Rule(rows)
