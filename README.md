@@ -59,7 +59,7 @@ A verdict is about the rule's effect on numbers and coordinates, away from ends 
 
 Each refined point is a `Sample`, with its `value`, its `position` along the chain (2.5 is halfway from point 2 to point 3) and its `influences`, which are original points and their weights.
 
-These calls fail with a `CurveError` for an index that's out of range, for more than 2^56 points, or if a diverging rule's weights have outgrown floats.
+These calls fail with a `CurveError` for an index that's out of range, for more than 2^56 points, or if a diverging rule's weights have outgrown floats. They have once a point's weights, in any pass, total over a million without their signs.
 
 A point's cost grows with the number of passes and not with the chain's length. Ten passes of the four-point rule take about half a second for a million points.
 
@@ -102,4 +102,4 @@ These hold for calls that return. The ones about curves are proved for chains of
 - A loop gives the values of the open chain that you'd get by cutting it at a corner, even if that's its only one.
 - Generated tables are read from text just as they're written, and are refused if a row's sum is off.
 - The test of smoothness finds the known answers for nine well-known rules and for B-splines up to degree twelve, and real curves shrink as fast as its evidence says.
-- On every call, a sample's weights are checked to sum to one, within a millionth. That catches weights that have outgrown floats, but it doesn't bound the rounding in the value.
+- On every call, a sample's weights are checked for their size, and to sum to one within a millionth. Those checks don't prove a bound on the rounding in a value. On generated tables, at up to 2^44 points an edge, each F64 that's returned is tested against exact arithmetic, and is right to a millionth of the largest original. Ten convergent rules are tested not to be refused, at up to 2^52 points an edge.

@@ -5,8 +5,8 @@ import ./layout { CurveError, Layout, Shape }
 import ./rule { Rule }
 import ./stencil { Influence, Span, Stencil }
 
-// The weights of a rule that diverges grow with each pass, until rounding swamps the points' own
-// values. It shows in their sum, which may be this far from one.
+// Rounding may leave the sum of a sample's weights this far from one. `Stencil.trace` has refused
+// the largest weights already, but in a wide table many small errors can add up.
 const weight_tolerance = 1e-6
 
 pub type Curve<T: Blendable> { points: List<T>, stencil: Stencil, passes: Size, layout: Layout }
@@ -81,7 +81,7 @@ fn Curve.blend_at(self, place: Int, span: Span?) -> Sample<T>? {
     every share in sample.influences { is_within(share.point, ends, @points.size) }
   }
 
-  shares = wrapped(@stencil.trace(place, @passes, span), @points.size)
+  shares = wrapped(try @stencil.trace(place, @passes, span), @points.size)
 
   // The shares make the value and the influences are what's listed. Each sum rounds differently.
   influences = merged(shares)

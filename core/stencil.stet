@@ -9,6 +9,11 @@
 import ./fraction { Fraction }
 import ./rule { Rule }
 
+// The weights of a rule that diverges grow with each pass, until rounding swamps the points' own
+// values. Rounding loses about 1e-16 of a pass's bulk, and the other passes can magnify that loss
+// thousands of times. This leaves room for both within a millionth.
+const most_bulk = 1e6
+
 // A rule's weights as floats. If the table's first column is at place `p`, then in the next pass
 // its first row makes the point at place `rows.size * p + shift`, and the other rows follow it.
 pub type Stencil { rows: List<List<F64>>, shift: Int }
@@ -20,7 +25,8 @@ pub data Influence { point: Int, weight: F64 }
 pub data Span { from: Int, to: Int }
 
 // The shares of some neighboring points of one pass, the first of which is at place `first`.
-data Window { first: Int, weights: List<F64> }
+// `bulk` is the total of the terms that were added to make them, with their signs ignored.
+data Window { first: Int, weights: List<F64>, bulk: F64 = 1.0 }
 
 // The shares of a span's two corners, which are the same points in every pass.
 data CornerShares { start: F64 = 0.0, end: F64 = 0.0 }
@@ -56,13 +62,15 @@ pub fn Stencil.parity(self, passes: Int) -> Int {
 }
 
 // Returns the originals that make up the point at `place`, in order along the chain. They're
-// numbered as if the chain went on forever in both directions.
-pub fn Stencil.trace(self, place: Int, passes: Size, span: Span?) -> List<Influence> {
+// numbered as if the chain went on forever in both directions. Returns none if their weights get
+// too large for floats.
+pub fn Stencil.trace(self, place: Int, passes: Size, span: Span?) -> List<Influence>? {
   // Each pass keeps the shares within the span. With no passes, the place has to be there already.
-  claim if span is some(ends)
+  claim if result is some(found)
+      and span is some(ends)
       and ends.from <= ends.to
       and (passes > 0 or 2 * ends.from <= place <= 2 * ends.to) {
-    every share in result { ends.from <= share.point <= ends.to }
+    every share in found { ends.from <= share.point <= ends.to }
   }
 
   var window = Window { first: place, weights: [1.0] }, corners = CornerShares {}
@@ -77,6 +85,7 @@ pub fn Stencil.trace(self, place: Int, passes: Size, span: Span?) -> List<Influe
 
     if window.weights.is_empty() { break }  // The corners have taken it all.
     window = @step_back(window, @parity(pass))
+    if window.bulk > most_bulk { return none }
     places_per_edge /= @rows.size
     if span is some(ends) {
       window.fold(ends.from * places_per_edge, ends.to * places_per_edge, edit corners)
@@ -106,14 +115,18 @@ fn Stencil.step_back(self, window: Window, parity: Int) -> Window {
   steps = (window.first - @shift - arity * parity) / 2
   var row = steps.floor_mod(arity), start = 0
   last_start = (row + window.weights.size - 1) / arity
-  var weights = List.filled(last_start + @rows[0].size, 0.0)
+  var weights = List.filled(last_start + @rows[0].size, 0.0), bulk = 0.0
   for share in window.weights {
-    for column, weight in @rows[row] { weights[start + column] += share * weight }
+    for column, weight in @rows[row] {
+      weights[start + column] += share * weight
+      bulk += (share * weight).abs()
+    }
+
     row += 1
     if row == arity { (row, start) = (0, start + 1) }
   }
 
-  Window { first: 2 * steps.floor_div(arity) + parity, weights }
+  Window { first: 2 * steps.floor_div(arity) + parity, weights, bulk }
 }
 
 // Takes away every share that's at or beyond the corners at the places `start` and `end`.

@@ -171,11 +171,22 @@ fn rule_that_loses(parts: Int) -> Rule {
   Rule.parse("1 0 0; {large * whole + parts}/{whole} {-large} {whole - parts}/{whole}")
 }
 
-test "weights may be off by a millionth, and no more" {
+test "weights that lose even a millionth are refused" {
   flat: List<F64> = [5.0, 5.0, 5.0]
-  sign = each(1, -1)
-  expect Curve.closed(flat, rule_that_loses(sign * 99), 1).all() succeeds
-  expect Curve.closed(flat, rule_that_loses(sign * 101), 1).all() fails :lost_precision(1)
+  rule = rule_that_loses(each(1, -1) * each(99, 101))
+  expect Curve.closed(flat, rule, 1).all() fails :lost_precision(1)
+}
+
+test "weights may total a million without their signs, and no more" {
+  pair: List<F64> = [0.0, 1.0]
+  expect Curve.closed(pair, Rule.parse("1 0; 1000001/2 -999999/2"), 1).at(1) succeeds
+  expect Curve.closed(pair, Rule.parse("1 0; 500001 -500000"), 1).at(1) fails :lost_precision(1)
+}
+
+// The ends' mirror images take these weights back, and would leave a half for each point.
+test "weights that are too large are refused, even if they cancel afterward" {
+  rule = Rule.parse("0 1 0 0; -1000000 2000001/2 2000001/2 -1000000")
+  expect Curve<F64>.open([0.0, 1.0], rule, 1).at(1) fails :lost_precision(1)
 }
 
 test "weights that are spoiled when a small loop meets a point twice are refused" {
