@@ -4,6 +4,7 @@ import colors { Color }
 import random { Rng }
 import subdivide { Blendable, Rule }
 import vectors { vec2, vec3, vec4 }
+import extra/dual { Dual }
 import extra/space { Pose, Quat }
 import ./model { model }
 import ./samples { Chain, Known, Table, is_close }
@@ -63,6 +64,36 @@ test "F32s are refined by the table, alone or in vectors" (chain: Chain, known: 
     found = [alone[at], twos[at].y, threes[at].z, fours[at].w]
     expect found.all(x => (F64(x) - expected).abs() < 1e-4)
   }
+}
+
+test "a value made of F32s is the one made of F64s, rounded once" (
+  chain: Chain,
+  drawn: Table,
+  seed: u64,
+) {
+  var rng = random.new(seed)
+  rule = drawn.rule()
+  narrow = chain.points.map(_ => vec4(rng.float(), rng.float(), rng.float(), rng.float()).to_f32())
+  expected = refined(chain, narrow.map(point => point.to_f64()), rule).map(point => point.to_f32())
+  expect refined(chain, narrow, rule) == expected
+  expect refined(chain, narrow.map(it => it.xyz()), rule) == expected.map(it => it.xyz())
+  expect refined(chain, narrow.map(it => it.xy()), rule) == expected.map(it => it.xy())
+  expect refined(chain, narrow.map(it => it.x), rule) == expected.map(it => it.x)
+
+  poses = narrow.map(point => Pose { turn: Quat<F32>.identity(), at: point.xyz() })
+  expect refined(chain, poses, rule).map(pose => pose.at) == expected.map(it => it.xyz())
+}
+
+// A dual number is a Float too, and turning it into an F64 would drop its derivative.
+test "a vector of dual numbers keeps its derivatives" (chain: Chain, drawn: Table, seed: u64) {
+  var rng = random.new(seed)
+  points = chain.values().map(v => {
+    number = Dual<F64, 1> { v, d: [coordinate(edit rng)] }
+    vec2(number, number)
+  })
+
+  expect_part_by_hand(chain, points, drawn.rule(), point => point.x.v)
+  expect_part_by_hand(chain, points, drawn.rule(), point => point.y.d[0])
 }
 
 fn any_color(edit rng: Rng) -> Color {
