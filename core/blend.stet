@@ -16,32 +16,36 @@ F64 is Blendable {
 }
 
 F32 is Blendable {
-  fn blend(values: [F32], weights: [F64]) -> F32 {
-    F32(weighted_sum(values, weights, value => F64(value)))
-  }
+  fn blend(values: [F32], weights: [F64]) -> F32 { weighted_sum(values, weights, value => value) }
 }
 
 Vec2<T: Float> is Blendable {
   fn blend(values: [Vec2<T>], weights: [F64]) -> Vec2<T> {
-    var sum = Vec2<T>.zero()
-    for at, value in values { sum += value * T(weights[at]) }
-    sum
+    Vec2 {
+      x: weighted_sum(values, weights, value => value.x),
+      y: weighted_sum(values, weights, value => value.y),
+    }
   }
 }
 
 Vec3<T: Float> is Blendable {
   fn blend(values: [Vec3<T>], weights: [F64]) -> Vec3<T> {
-    var sum = Vec3<T>.zero()
-    for at, value in values { sum += value * T(weights[at]) }
-    sum
+    Vec3 {
+      x: weighted_sum(values, weights, value => value.x),
+      y: weighted_sum(values, weights, value => value.y),
+      z: weighted_sum(values, weights, value => value.z),
+    }
   }
 }
 
 Vec4<T: Float> is Blendable {
   fn blend(values: [Vec4<T>], weights: [F64]) -> Vec4<T> {
-    var sum = Vec4<T>.zero()
-    for at, value in values { sum += value * T(weights[at]) }
-    sum
+    Vec4 {
+      x: weighted_sum(values, weights, value => value.x),
+      y: weighted_sum(values, weights, value => value.y),
+      z: weighted_sum(values, weights, value => value.z),
+      w: weighted_sum(values, weights, value => value.w),
+    }
   }
 }
 
@@ -105,8 +109,16 @@ Pose<T: Float> is Blendable {
   }
 }
 
-fn weighted_sum<T>(values: [T], weights: [F64], part: fn(T) -> F64) -> F64 {
-  var sum = 0.0
-  for at, value in values { sum += weights[at] * part(value) }
-  sum
+// This adds in F64s whatever the number's type is, since the limit on weights is set for those.
+// A dual or a complex number has more than its real part, and the rest is added as it is.
+fn weighted_sum<T, Number: Float>(values: [T], weights: [F64], part: fn(T) -> Number) -> Number {
+  var sum = 0.0, rest = Number(0)
+  for at, value in values {
+    number = part(value)
+    real = Number(number.real())
+    sum += weights[at] * number.real()
+    if number != real { rest += (number - real) * Number(weights[at]) }
+  }
+
+  Number(sum) + rest
 }
