@@ -131,3 +131,13 @@ test "a curve leaves no gap at a corner, even if its rule is lopsided" {
   corner = curve.index_of(2)
   expect curve.portion(corner - 3, corner + 4).all(sample => (sample.value - 1.0).abs() < 1e-4)
 }
+
+test "a smooth rule that's nearly Chaikin's stays with its ends and its positions" {
+  rule = Rule.parse("74/100 26/100 1/100 -1/100; 24/100 76/100 1/100 -1/100")
+  expect rule.examine().smoothness() is :smooth(_)
+
+  curve = Curve.open(List.filled_by(9, at => F64(at)), rule, each(6, 40))
+  for index in [1, curve.index_of(4), curve.size() - 2] {
+    expect (curve.at(index).value - curve.at(index).position).abs() < 0.05
+  }
+}
