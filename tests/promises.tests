@@ -1,6 +1,7 @@
 // The rules in NOTES.md, and some harms that mustn't happen, on generated chains.
 
-import subdivide { Curve, Rule }
+import random
+import subdivide { Curve, Fraction, Rule }
 import ./samples { Chain, Known, Table, is_close }
 
 test "a portion is a slice of the whole" (chain: Chain, drawn: Table, start: u16, count: u16) {
@@ -140,4 +141,29 @@ test "a smooth rule that's nearly Chaikin's stays with its ends and its position
   for index in [1, curve.index_of(4), curve.size() - 2] {
     expect (curve.at(index).value - curve.at(index).position).abs() < 0.05
   }
+}
+
+test "a tiny change to a table is a tiny change to its curve" (
+  chain: Chain,
+  known: Known,
+  seed: u64,
+) {
+  var rng = random.new(seed)
+  zeros = List.filled(3, Fraction { numerator: 0 })
+  var rows = known.rule().rows.map(row => zeros + row + zeros)
+  (row, trillion) = (rng.below(rows.size), 1_000_000_000_000)
+  from = rng.below(rows[0].size)
+  to = (from + rng.between(1, rows[0].size - 1)) % rows[0].size
+  for (column, change) in [(from, -1), (to, 1)] {
+    weight = rows[row][column]
+    rows[row][column] = Fraction {
+      numerator: weight.numerator * trillion + change,
+      denominator: weight.denominator * trillion,
+    }
+  }
+
+  expected = chain.curve(known.rule()).all()
+  found = chain.curve(Rule(rows)).all()
+  expect found.map(sample => sample.position) == expected.map(sample => sample.position)
+  for at, sample in found { expect (sample.value - expected[at].value).abs() < 1e-6 }
 }

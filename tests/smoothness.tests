@@ -133,3 +133,12 @@ test "averaging a convergent rule adds a derivative that the test finds" (drawn:
     expect averaged(drawn.rule()).examine(max_rows: 16).smoothness() == :smooth(proved)
   }
 }
+
+test "a smooth rule puts a point within a quarter of an edge of its position" (drawn: Table) {
+  rule = averaged(averaged(drawn.rule()))
+  if rule.examine(max_rows: 16).smoothness() == :undecided { return }
+
+  curve = Curve.open(List.filled_by(41, at => F64(at)), rule, 12)
+  sample = curve.at(curve.index_of(20))
+  expect (sample.value - sample.position).abs() <= 0.25
+}
