@@ -14,7 +14,7 @@
 
 ## Other rules
 - A weight is a whole number or a fraction such as `-1/16`, whose parts fit in an Int and whose denominator is positive. Decimals are refused. Rows end at `;` or at the end of a line, and blank ones are skipped.
-- A table is centered on the chain by its weights, so padding it with zeros or starting it at another row changes nothing. If just one row copies a point, that row falls on the point. Otherwise the point is midway between the first and the last new point that it affects.
+- A table is centered on the chain by its weights, so padding it with zeros or starting it at another row changes nothing. If just one row copies a point, that row falls on the point. Otherwise the point is at the center of mass of its weights in the new points, to the nearest half step, and a tie falls on a new point. That's never further outside the stretch that it affects than the stretch is long.
 - If a rule's new points fall between the old ones, as Chaikin's do, each corner and end is an extra refined point, half a step from its neighbors. Otherwise it replaces the point that falls on it.
 - Corners may be listed in any order and more than once. An empty chain gives an empty curve, and no passes give the chain back.
 - A loop's refined points start at its first original point, and the first isn't repeated at the end. A portion doesn't wrap around.

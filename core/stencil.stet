@@ -6,6 +6,8 @@
 // Half steps are needed because a rule such as Chaikin's puts its new points to either side of an
 // old one. Neighbors are always two places apart, so a pass's places are all even or all odd.
 
+import big { Integer }
+import ./differences
 import ./fraction { Fraction }
 import ./rule { Rule }
 
@@ -40,7 +42,7 @@ pub fn Stencil.new(rule: Rule) -> Stencil {
 }
 
 // Says which weight of the mask falls on the old point itself, as twice its index. That's the
-// weight that copies the point, if just one row does so, and otherwise the middle of the mask.
+// weight that copies the point, if just one row does so, and otherwise where the mask balances.
 fn doubled_center(rule: Rule) -> Int {
   mask = rule.mask()
   var used = List<Int>(), copying = List<Int>()
@@ -50,7 +52,27 @@ fn doubled_center(rule: Rule) -> Int {
     if rule.rows[at % rule.rows.size].count(other => other.numerator != 0) == 1 { copying.push(at) }
   }
 
-  if copying is [only] { 2 * only } else { used[0] + used[used.size - 1] }
+  if copying is [only] { return 2 * only }
+
+  // With negative weights, even a smooth rule may balance a little beyond the mask's ends, and a
+  // wild one any distance. That's limited to the mask's own length, which keeps places in range.
+  balance = doubled_balance(mask, rule.rows.size)
+  (first, last) = (2 * used[0], 2 * used[used.size - 1])
+  (lowest, highest) = (first - (last - first), last + (last - first))
+  (balance.to_int() else if balance.negative { lowest } else { highest }).clamp(lowest, highest)
+}
+
+// Returns twice the mask's center of mass, to the nearest whole number. Centered anywhere else, a
+// rule slides its curve along the chain with each pass, and tears it away from the corners.
+fn doubled_balance(mask: [Fraction], arity: Int) -> Integer {
+  denominator = differences.common_denominator(mask)
+  var moment = Integer.from_int(0)
+  for at, numerator in differences.numerators(mask, denominator) {
+    moment = moment.add(numerator.mul_int(2 * at))
+  }
+
+  // Each row weighs one. A tie goes to even, so that a mirrored or padded table falls alike.
+  moment.div_rounded(denominator.mul_int(arity), :half_even) else panic("a rule has rows")
 }
 
 // Returns 1 if the places are odd after so many passes, and 0 if they're even.

@@ -36,6 +36,24 @@ test "a table gives the same curve whichever row it starts with, and however it'
   expect Curve.closed(points, Rule.parse(text), 3).all() == Curve.closed(points, rule, 3).all()
 }
 
+test "a lopsided table is centered where its weights balance" {
+  (text, first) = each(
+    ("3/4 1/4; 3/8 5/8", (0.25, 2.0)),
+    ("7/8 1/8; 3/8 5/8", (0.0, 1.0)),  // This is a tie, and the next is its mirror image.
+    ("5/8 3/8; 1/8 7/8", (0.0, 2.0)),
+    ("10 -9; 9 -8", (0.0, -144.0)),  // These two balance too far out, and are brought nearer.
+    ("-8 9; -9 10", (0.0, -72.0)),
+  )
+  sample = Curve<F64>.closed([0.0, 8.0, 0.0, 16.0], Rule.parse(text), 1).at(0)
+  expect (sample.position, sample.value) == first
+}
+
+test "a table may balance further off than an Int can say" {
+  most = each(Int.max_value(), Int.min_value() + 2)
+  curve = Curve<F64>.open([0.0, 1.0], Rule.parse("{most} {1 - most}; {most} {1 - most}"), 1)
+  expect curve.size() == 3 and curve.at(2).value == 1.0
+}
+
 test "a point lists the originals that it's blended from" {
   curve = Curve<F64>.closed([0.0; 9].list(), Rule.chaikin(), 2)
   expect shares(curve, 0) == [(8, 1.0 / 16.0), (0, 0.75), (1, 3.0 / 16.0)]

@@ -18,22 +18,29 @@ fn Stretch.value(self, at: Int) -> F64 {
 pub fn reach(rule: Rule, row: Int, column: Int) -> Int { 2 * (row - rule.rows.size * column) }
 
 pub fn centering(rule: Rule) -> Int {
-  var all = List<Int>(), copies = List<Int>()
+  var all = List<Int>(), copies = List<Int>(), moment = 0, scale = 1
+  for weight in rule.rows.flat_map(row => row) {
+    scale *= weight.denominator / scale.gcd(weight.denominator)
+  }
+
   for row, weights in rule.rows {
     for column, weight in weights {
       if weight.numerator != 0 { all.push(reach(rule, row, column)) }
+      moment += reach(rule, row, column) * weight.numerator * (scale / weight.denominator)
     }
 
     if weights.count(weight => weight.numerator != 0) == 1 { copies.push(all[all.size - 1]) }
   }
 
   all.sort()
-  if copies.size == 1 { copies[0] } else { (all[0] + all[all.size - 1]) / 2 }
+  mean = moment.mul_div(1, scale * rule.rows.size, :half_even) else panic("it fits")
+  length = all[all.size - 1] - all[0]
+  if copies.size == 1 { copies[0] } else { mean.clamp(all[0] - length, all[0] + 2 * length) }
 }
 
 fn Stretch.refined(self, rule: Rule) -> Stretch {
   length = @length * rule.rows.size
-  margin = 2 * rule.rows[0].size + 2
+  margin = 4 * rule.rows[0].size + 2
   var inner = Map<Int, F64>(), is_odd = false
   for first in -margin..@length + margin {
     if (first % 2 != 0) != @is_odd { continue }

@@ -157,7 +157,7 @@ test "a tiny change to a table is a tiny change to its curve" (
   for (column, change) in [(from, -1), (to, 1)] {
     weight = rows[row][column]
     rows[row][column] = Fraction {
-      numerator: weight.numerator * trillion + change,
+      numerator: weight.numerator * trillion + change * weight.denominator,
       denominator: weight.denominator * trillion,
     }
   }

@@ -134,11 +134,19 @@ test "averaging a convergent rule adds a derivative that the test finds" (drawn:
   }
 }
 
-test "a smooth rule puts a point within a quarter of an edge of its position" (drawn: Table) {
-  rule = averaged(averaged(drawn.rule()))
-  if rule.examine(max_rows: 16).smoothness() == :undecided { return }
-
+fn expect_near_its_position(rule: Rule) {
   curve = Curve.open(List.filled_by(41, at => F64(at)), rule, 12)
   sample = curve.at(curve.index_of(20))
   expect (sample.value - sample.position).abs() <= 0.25
+}
+
+test "a smooth rule puts a point within a quarter of an edge of its position" (drawn: Table) {
+  rule = averaged(averaged(drawn.rule()))
+  if rule.examine(max_rows: 16).smoothness() is :smooth(_) { expect_near_its_position(rule) }
+}
+
+test "a smooth rule may balance beyond its last weight" {
+  rule = averaged(averaged(Rule.parse("1 1 0 -1; 1 0 0 0")))
+  expect rule.examine().smoothness() is :smooth(_)
+  expect_near_its_position(rule)
 }
