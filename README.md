@@ -93,7 +93,7 @@ These hold for calls that return. The ones about curves are proved for chains of
 - No influence crosses a corner. On an open chain, a sample lists only points on its own side of each corner. On a loop, any two corners make two arcs, one of them across the seam, and a sample lists only points of its own arc. That says nothing about a loop with just one corner, which is only tested.
 - Every rule's rows sum to exactly one. `Rule.new` accepts every such table that has two or more rows of one length, and no other. Reading a table from text is only tested.
 - A rule is called convergent or smooth only if its differences pass the test exactly, for the curve and for each derivative that the verdict counts. That passing the test implies smoothness is a theorem from the literature, and isn't proved here.
-- `examine()` gives the same answer as `examine(max_rows: 4096)`. Its search of one order of differences tries a single pass, and then every number of passes that the limit allows, before it gives up. That each order reaches that search, with your limit, is only tested.
+- `examine()` gives the same answer as `examine(max_rows: 4096)`. It stops only when there's no next order of differences, or when that order doesn't shrink in a single pass or in any number that your limit allows. No evidence takes more passes than that.
 
 ## What's only tested, or checked as it runs
 - The refined values and positions are compared with a model that applies the table pass by pass, on generated rules and chains. For F64s, that goes up to 24 points, and ten passes or 1,024 points to an edge. Beyond that, points on a cubic are tested to stay on it for up to 52 passes.

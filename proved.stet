@@ -2,7 +2,7 @@
 
 import vectors { Vec2 }
 import ./core/curve { are_alike }
-import ./core/smoothness { is_proof }
+import ./core/smoothness { is_full_search, is_proof }
 import ./subdivide { Curve, Rule }
 
 type Point = Vec2<F64>
@@ -158,6 +158,14 @@ pub fn verdicts_are_proved(rule: Rule, max_rows: Size) -> ProofOnly<Bool> {
         :undecided => found.evidence.size <= 1
       }
   )
+}
+
+// A verdict isn't left weaker than the test could have made it within the caller's limit.
+pub fn verdicts_go_as_far_as_the_limit(rule: Rule, max_rows: Size) -> ProofOnly<Bool> {
+  claim result
+
+  found = rule.examine(max_rows)
+  proof_only(is_full_search(found.evidence, rule.mask(), rule.rows.size, max_rows))
 }
 
 // README.md gives this default.

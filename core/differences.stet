@@ -7,6 +7,8 @@ import ./fraction { Fraction }
 
 // Returns the least number that every denominator divides.
 pub fn common_denominator(fractions: [Fraction]) -> Integer {
+  claim result.value() > 0
+
   var common = Integer.from_int(1)
   for fraction in fractions {
     own = Integer.from_int(fraction.denominator)
@@ -45,6 +47,13 @@ pub fn of_differences(mask: [Integer], arity: Int, scale: Int) -> List<Integer>?
     derived.size > 0 and is_derived(exact(derived), exact(mask), arity, scale)
   }
 
+  // It finds the one such mask whenever there is one.
+  claim every other: [Int] {
+    if other.size > 0 and is_derived(other, exact(mask), arity, scale) {
+      result is some(derived) and exact(derived) == other
+    }
+  }
+
   size = mask.size - arity + 1
   if size < 1 { return none }
 
@@ -54,6 +63,12 @@ pub fn of_differences(mask: [Integer], arity: Int, scale: Int) -> List<Integer>?
     invariant every done in 0..at {
       (term(exact(mask), done) - term(exact(mask), done - 1)) * scale
         == term(exact(weights), done) - term(exact(weights), done - arity)
+    }
+
+    invariant every other: [Int] {
+      if is_derived(other, exact(mask), arity, scale) {
+        every done in 0..weights.size { weights[done].value() == other[done] }
+      }
     }
 
     step = item(mask, at).sub(item(mask, at - 1)).mul_int(scale)

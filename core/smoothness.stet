@@ -34,6 +34,7 @@ pub fn Examination.smoothness(self) -> Smoothness {
 
 pub fn examine(rule: Rule, max_rows: Size) -> Examination {
   claim is_proof(result.evidence, rule.mask(), rule.rows.size)
+  claim is_full_search(result.evidence, rule.mask(), rule.rows.size, max_rows)
 
   arity = rule.rows.size
   fractions = rule.mask()
@@ -41,6 +42,7 @@ pub fn examine(rule: Rule, max_rows: Size) -> Examination {
   var mask = differences.numerators(fractions, denominator), evidence = List<Evidence>()
   loop {
     invariant every found in evidence { found.denominator == denominator }
+    invariant every found in evidence { is_allowed(found.passes, arity, max_rows) }
     invariant exact(mask)
       == if evidence.last() is some(last) {
         exact(last.numerators)
@@ -109,6 +111,36 @@ fn find_shrinking(mask: [Integer], denominator: Integer, arity: Int, max_rows: S
 
 spec fn is_allowed(passes: Int, arity: Int, max_rows: Int) -> Bool {
   passes == 1 or (passes > 1 and arity.power(passes) <= max_rows)
+}
+
+// No order took more passes than `max_rows` allows, and the next order, if there is one, doesn't
+// shrink within that many.
+pub spec fn is_full_search(
+  evidence: [Evidence],
+  mask: [Fraction],
+  arity: Int,
+  max_rows: Int,
+) -> Bool {
+  denominator = differences.common_denominator(mask).value()
+  last = if evidence.last() is some(found) {
+    exact(found.numerators)
+  } else {
+    over(mask, denominator)
+  }
+
+  scale = if evidence.is_empty() { 1 } else { arity }
+  (every found in evidence {
+    found.denominator.value() == denominator and is_allowed(found.passes, arity, max_rows)
+  })
+    and every next: [Int] {
+      every passes: Int {
+        if next.size > 0
+            and is_derived(next, last, arity, scale)
+            and is_allowed(passes, arity, max_rows) {
+          not shrinks(next, denominator, arity, passes)
+        }
+      }
+    }
 }
 
 // Each piece of evidence is about the differences of the one before, starting from the rule's own
