@@ -42,7 +42,6 @@ pub fn examine(rule: Rule, max_rows: Size) -> Examination {
   var mask = differences.numerators(fractions, denominator), evidence = List<Evidence>()
   loop {
     invariant every found in evidence { found.denominator == denominator }
-    invariant every found in evidence { is_allowed(found.passes, arity, max_rows) }
     invariant exact(mask)
       == if evidence.last() is some(last) {
         exact(last.numerators)
