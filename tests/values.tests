@@ -18,6 +18,10 @@ test "numbers and vectors blend part by part" {
   expect midpoint(vec4(0.0, 2.0, 4.0, 6.0), vec4(1.0, 4.0, 8.0, 8.0)) == vec4(0.5, 3.0, 6.0, 7.0)
 }
 
+test "an infinite coordinate stays infinite" {
+  expect midpoint(vec2(F64.infinity(), 2.0), vec2(1.0, 4.0)) == vec2(F64.infinity(), 3.0)
+}
+
 test "a vector of F32s is as exact as its numbers would be alone" {
   (number, rule, passes) =
     each((F32(100.3), Rule.parse("1 0; 2 -1"), 18), (F32(3.3e38), Rule.four_point(), 1))
