@@ -2,7 +2,9 @@
 
 ## Open questions
 - SPEC.md doesn't say how smooth "smooth" is. Here it means at least one continuous derivative. A rule that's only proved to converge, as a fractal's may be, has its smoothness undecided.
-- SPEC.md doesn't say what a rule does where it reaches past an end or a corner. Here it sees the chain's own side turned half a turn about that point, which keeps straight lines straight and evenly spaced.
+- SPEC.md doesn't say what a rule does where it reaches past an end or a corner. Here it sees the chain's own side turned half a turn about that point, which keeps straight lines straight, and evenly spaced too under a symmetric smooth rule.
+- Under a few lopsided rules with negative weights, that leaves a gap beside an end or a corner, which more passes don't close and may widen. `13/12 0 -1/12; 1/3 1 -1/3` is proved smooth, but on the points 0, 1, 2 and so on, its curve jumps from the end to 1/6. Such a curve is returned as it is. Should it be refused, or should `examine` give a verdict on ends too?
+- SPEC.md doesn't say which way a rotation goes past a point that has no weight. Here that point is skipped, so `1/2 0 1/2` blends 0, 100 and 200 degrees to -80. To get 100, the point would have to be listed as an influence, with a weight of zero.
 
 ## Rules that must always hold
 1. A portion that I refine has exactly the values that I'd get by refining everything and slicing.
@@ -20,5 +22,6 @@
 - A loop's refined points start at its first original point, and the first isn't repeated at the end. A portion doesn't wrap around.
 - Influences are in order along the chain, and each point is listed once. A point with no weight is left out, unless a small loop meets it twice and the two weights cancel.
 - A refined value that comes from just one original is an exact copy of it.
+- Coordinates are added as F64s, and F32s are rounded once, at the end. A sum that's too large for its type becomes infinite, and isn't refused.
 - Colors mix in linear light, weighted by their opacity, and a channel that overshoots is clamped.
 - Rotations turn the short way from each influence to the next, skipping any point that has no weight, and are blended as normalized quaternions. An exact half turn goes the way that its two quaternions' signs say. If they cancel exactly, the first is used.
