@@ -133,6 +133,12 @@ test "a curve leaves no gap at a corner, even if its rule is lopsided" {
   expect curve.portion(corner - 3, corner + 4).all(sample => (sample.value - 1.0).abs() < 1e-4)
 }
 
+test "a rule that makes both its cuts near one end of an edge leaves no gap" {
+  rule = Rule.parse(each("19/20 1/20; 17/20 3/20", "3/20 17/20; 1/20 19/20"))
+  curve = Curve<F64>.open([0.0, 1.0, 2.0], rule, 54)
+  expect curve.at(1).value < 1e-3 and curve.at(curve.size() - 2).value > 2.0 - 1e-3
+}
+
 test "a smooth rule that's nearly Chaikin's stays with its ends and its positions" {
   rule = Rule.parse("74/100 26/100 1/100 -1/100; 24/100 76/100 1/100 -1/100")
   expect rule.examine().smoothness() is :smooth(_)
