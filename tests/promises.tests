@@ -139,6 +139,33 @@ test "a rule that makes both its cuts near one end of an edge leaves no gap" {
   expect curve.at(1).value < 1e-3 and curve.at(curve.size() - 2).value > 2.0 - 1e-3
 }
 
+type Arity = Int where 2 <= it <= 3
+type Width = Int where 2 <= it <= 5
+
+// How far the points beside the middle corner of a straight line are from it.
+fn gap(rule: Rule, passes: Size) -> F64 {
+  curve = Curve.open(List.filled_by(9, at => F64(at)), rule, passes, corners: [4])
+  corner = curve.index_of(4)
+  curve.at(corner + 1).value - curve.at(corner - 1).value
+}
+
+test "a convergent rule with no negative weights closes in on its corners" (
+  arity: Arity,
+  width: Width,
+  seed: u64,
+) {
+  var rng = random.new(seed)
+  rule = Rule(List.filled_by(arity, _ => {
+    var row = List.filled_by(width, _ => rng.below(3))
+    row[rng.below(width)] += rng.between(1, 20)
+    row.map(numerator => Fraction { numerator, denominator: row.sum() })
+  }))
+
+  if rule.examine(max_rows: 16).convergence() == :converges {
+    expect gap(rule, 32) <= 0.99 * gap(rule, 16) + 1e-12
+  }
+}
+
 test "a smooth rule that's nearly Chaikin's stays with its ends and its positions" {
   rule = Rule.parse("74/100 26/100 1/100 -1/100; 24/100 76/100 1/100 -1/100")
   expect rule.examine().smoothness() is :smooth(_)
