@@ -46,7 +46,7 @@ A table's columns stand for neighboring points, and each row blends them into on
 
 `rule.examine()` applies the difference test of Dyn, Gregory and Levin, in exact arithmetic. Its `convergence()` is `:converges` or `:undecided`. Its `smoothness()` is `:smooth(n)`, for at least n continuous derivatives, or `:undecided`. Its `evidence` says how fast each order of differences shrinks. `examine(max_rows: 65_536)` searches further than the default of 4,096.
 
-A verdict is about the rule's effect on numbers and coordinates, away from ends and corners. Beside those, a lopsided rule with negative weights can leave a gap, even if it's smooth. As with any spline, a smooth rule can still draw a cusp where your points double back.
+A verdict is about the rule's effect on numbers and coordinates, away from ends and corners. Beside those, a lopsided rule with negative weights, or with zeros between its weights, can leave a gap, even if it's smooth. As with any spline, a smooth rule can still draw a cusp where your points double back.
 
 ## Curves
 | Call | What it does |
@@ -99,7 +99,7 @@ These hold for calls that return. The ones about curves are proved for chains of
 - The refined values and positions are compared with a model that applies the table pass by pass, on generated rules and chains. For F64s, that goes up to 24 points, and ten passes or 1,024 points to an edge. Beyond that, points on a cubic are tested to stay on it for up to 52 passes.
 - F32s, vectors, colors, rotations and poses are compared with the same model, part by part, on up to six points and three passes. The colors' sRGB curve comes from Stet's `colors`, in both the code and the model.
 - A vector of F32s is exactly the vector of F64s, rounded. Rotations don't jump under nine smooth rules, even across exact half turns, and have length one however nearly they cancel.
-- A tiny change to one of those nine tables makes a tiny change to its curve. On evenly spaced points, away from the ends, a smooth rule's values are within a quarter of an edge of their positions.
+- A tiny change to one of those nine tables makes a tiny change to its curve. On evenly spaced points, away from the ends, a smooth rule's values are within a quarter of an edge of their positions, unless negative weights put its balance near an end of its table or beyond. A convergent rule whose weights are all positive closes in on its corners.
 - A listed point does affect the value, it's listed once, and the listed weights make the value. A value that has one original is an exact copy of it.
 - A loop gives the values of the open chain that you'd get by cutting it at a corner, even if that's its only one.
 - Generated tables are read from text just as they're written, and are refused if a row's sum is off.

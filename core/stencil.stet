@@ -54,15 +54,17 @@ fn doubled_center(rule: Rule) -> Int {
 
   if copying is [only] { return 2 * only }
 
-  // With negative weights, even a smooth rule may balance a little beyond the mask's ends, and a
-  // wild one any distance. That's limited to the mask's own length, which keeps places in range.
+  // The mask has to reach half an old step to each side. Otherwise the point beside a corner would
+  // take nothing from it, and never come to meet it.
+  (first, last) = (used[0], used[used.size - 1])
+  (lowest, highest) = (2 * first + rule.rows.size, 2 * last - rule.rows.size)
+  if lowest > highest { return first + last }
+
   balance = doubled_balance(mask, rule.rows.size)
-  (first, last) = (2 * used[0], 2 * used[used.size - 1])
-  (lowest, highest) = (first - (last - first), last + (last - first))
   (balance.to_int() else if balance.negative { lowest } else { highest }).clamp(lowest, highest)
 }
 
-// Returns twice the mask's center of mass, to the nearest whole number. Centered anywhere else, a
+// Returns twice the mask's center of mass, to the nearest whole number. Centered far from there, a
 // rule slides its curve along the chain with each pass, and tears it away from the corners.
 fn doubled_balance(mask: [Fraction], arity: Int) -> Integer {
   denominator = differences.common_denominator(mask)

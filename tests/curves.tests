@@ -41,9 +41,9 @@ test "a lopsided table is centered where its weights balance" {
     ("3/4 1/4; 3/8 5/8", (0.25, 2.0)),
     ("7/8 1/8; 3/8 5/8", (0.0, 1.0)),  // This is a tie, and the next is its mirror image.
     ("5/8 3/8; 1/8 7/8", (0.0, 2.0)),
-    ("10 -9; 9 -8", (0.0, -144.0)),  // These three balance too far out, and are brought nearer.
-    ("-8 9; -9 10", (0.0, -72.0)),
-    ("1/2 1/2; {Int.max_value()} {1 - Int.max_value()}", (0.0, 8.0)),
+    ("10 -9; 9 -8", (0.0, -72.0)),  // These three balance too far out, and are brought nearer.
+    ("-8 9; -9 10", (0.0, -144.0)),
+    ("1/2 1/2; {Int.max_value()} {1 - Int.max_value()}", (0.0, 4.0)),
   )
   sample = Curve<F64>.closed([0.0, 8.0, 0.0, 16.0], Rule.parse(text), 1).at(0)
   expect (sample.position, sample.value) == first
@@ -211,7 +211,7 @@ test "weights that are too large are refused, even if they cancel afterward" {
 // The last row takes a steep difference of two points that the other rows often make equal.
 test "weights that are too large are refused in whichever pass they appear" {
   curve = Curve<F64>.closed([0.0, 1.0], Rule.parse("1 0; 1 0; 1000001 -1000000"), 3)
-  for index in 0..curve.size() by 3 { expect curve.at(index) fails :lost_precision(index) }
+  for index in 1..curve.size() by 3 { expect curve.at(index) fails :lost_precision(index) }
 }
 
 test "weights that are spoiled when a small loop meets a point twice are refused" {

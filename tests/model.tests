@@ -34,13 +34,18 @@ pub fn centering(rule: Rule) -> Int {
 
   all.sort()
   mean = moment.mul_div(1, scale * rule.rows.size, :half_even) else panic("it fits")
-  length = all[all.size - 1] - all[0]
-  if copies.size == 1 { copies[0] } else { mean.clamp(all[0] - length, all[0] + 2 * length) }
+  (first, last, arity) = (all[0], all[all.size - 1], rule.rows.size)
+  if copies.size == 1 { return copies[0] }
+  if last - first < 2 * arity {
+    (first + last) / 2
+  } else {
+    mean.clamp(first + arity, last - arity)
+  }
 }
 
 fn Stretch.refined(self, rule: Rule) -> Stretch {
   length = @length * rule.rows.size
-  margin = 4 * rule.rows[0].size + 2
+  margin = 2 * rule.rows[0].size + 2
   var inner = Map<Int, F64>(), is_odd = false
   for first in -margin..@length + margin {
     if (first % 2 != 0) != @is_odd { continue }

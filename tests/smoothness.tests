@@ -134,19 +134,31 @@ test "averaging a convergent rule adds a derivative that the test finds" (drawn:
   }
 }
 
-fn expect_near_its_position(rule: Rule) {
+// A rule that balances any nearer to an end of its mask is centered to meet its corners instead.
+fn balances_inside(rule: Rule) -> Bool {
+  (mask, arity) = (rule.mask().map(Fraction.to_float), F64(rule.rows.size))
+  used = List.filled_by(mask.size, at => at).filter(at => mask[at] != 0.0)
+  balance = used.sum(at => F64(at) * mask[at]) / arity
+  F64(used[0]) + arity / 2.0 <= balance <= F64(used[used.size - 1]) - arity / 2.0
+}
+
+test "a smooth rule puts a point within a quarter of an edge of its position" (drawn: Table) {
+  rule = averaged(averaged(drawn.rule()))
+  if rule.examine(max_rows: 16).smoothness() == :undecided or not balances_inside(rule) { return }
+
   curve = Curve.open(List.filled_by(41, at => F64(at)), rule, 12)
   sample = curve.at(curve.index_of(20))
   expect (sample.value - sample.position).abs() <= 0.25
 }
 
-test "a smooth rule puts a point within a quarter of an edge of its position" (drawn: Table) {
-  rule = averaged(averaged(drawn.rule()))
-  if rule.examine(max_rows: 16).smoothness() is :smooth(_) { expect_near_its_position(rule) }
-}
-
-test "a smooth rule may balance beyond its last weight" {
+test "a smooth rule that balances beyond its last weight still meets its ends" {
   rule = averaged(averaged(Rule.parse("1 1 0 -1; 1 0 0 0")))
   expect rule.examine().smoothness() is :smooth(_)
-  expect_near_its_position(rule)
+
+  // The gap at the far end is the slower to close. Ten passes leave about 0.3 of it.
+  passes = each(20, 30, 40, 50)
+  curve = Curve<F64>.open([0.0, 5.0, 1.0, 9.0, 2.0], rule, passes)
+  allowed = 2.0 * 0.3.powi(passes / 10)
+  expect curve.at(1).value.abs() < allowed
+  expect (curve.at(curve.size() - 2).value - 2.0).abs() < allowed
 }
