@@ -114,6 +114,31 @@ test "a loop of three rotations makes a steady full turn" {
   }
 }
 
+// Its first row skips the point that it falls on.
+fn skipping_rule() -> Rule { Rule.parse("1/2 0 1/2; 0 1/2 1/2") }
+
+fn expect_headings(curve: Curve<Quat<F64>>, expected: [F64]) {
+  expect curve.size() == expected.size
+  for at, sample in curve.all() { expect is_heading(sample.value, expected[at]) }
+}
+
+test "a rotation keeps on its way past a point that has no weight" {
+  curve = Curve.open([0.0, 100.0, 200.0].map(heading), skipping_rule(), 1)
+  expect_headings(curve, [0.0, 50.0, 100.0, 150.0, 200.0])
+}
+
+test "a rotation keeps on its way past a point at a loop's seam that has no weight" {
+  curve = Curve.closed([0.0, 120.0, 240.0].map(heading), skipping_rule(), 1)
+  expect_headings(curve, [0.0, 60.0, 120.0, 180.0, 240.0, 300.0])
+}
+
+test "a steady spin doesn't twitch where a point's weights cancel" {
+  (turns, rule) = ([0.0, 100.0, 200.0, 300.0].map(heading), Known.dual_four_point.rule())
+  poses = turns.map(turn => Pose { turn, at: vec3(0.0, 0.0, 0.0) })
+  expect is_heading(Curve.open(turns, rule, 2).at(4).value, 89.288, within_degrees: 0.001)
+  expect is_heading(Curve.open(poses, rule, 2).at(4).value.turn, 89.288, within_degrees: 0.001)
+}
+
 test "rotations that cancel out still give a rotation" {
   (still, flipped) = (Quat<F64>.identity(), Quat<F64> { parts: [0.0, 0.0, 1.0, 0.0] })
   back = Quat<F64> { parts: [0.0, 0.0, 0.0, -1.0] }
