@@ -3,7 +3,7 @@
 import colors { Color }
 import random { Rng }
 import subdivide { Blendable, Rule }
-import vectors { vec2, vec3, vec4 }
+import vectors { Vec4, vec2, vec3, vec4 }
 import extra/dual { Dual }
 import extra/space { Pose, Quat }
 import ./model { model }
@@ -154,7 +154,7 @@ fn expect_turns_by_hand(found: [Quat<F64>], chain: Chain, turns: [Quat<F64>], ru
   for at, turn in found {
     sum = vec4(parts[0][at], parts[1][at], parts[2][at], parts[3][at])
     expected = sum / sum.length()
-    unit = vec4(turn.parts[0], turn.parts[1], turn.parts[2], turn.parts[3])
+    unit = as_vector(turn)
     expect min((unit - expected).length(), (unit + expected).length()) < 1e-9
   }
 }
@@ -168,6 +168,64 @@ test "a rotation is refined by the table, whichever sign it has" (
   turns = chain.points.map(_ => small_turn(edit rng))
   found = refined(chain, turns.map(turn => either_sign(turn, edit rng)), drawn.rule())
   expect_turns_by_hand(found, chain, turns, drawn.rule())
+}
+
+fn as_vector(turn: Quat<F64>) -> Vec4<F64> {
+  vec4(turn.parts[0], turn.parts[1], turn.parts[2], turn.parts[3])
+}
+
+// Goes the short way from each rotation to the next, and writes each with the sign that it gets.
+fn walked(turns: [Quat<F64>]) -> List<Vec4<F64>> {
+  var path = turns.map(as_vector)
+  for at in 1..path.size {
+    if path[at].dot(path[at - 1]) < 0.0 { path[at] = -path[at] }
+  }
+
+  path
+}
+
+// A caller's own type, which knows nothing about points that have no weight.
+data Camera { turn: Quat<F64> }
+
+Camera is Blendable {
+  fn blend(values: [Camera], weights: [F64]) -> Camera {
+    Camera { turn: Quat<F64>.blend(values.map(camera => camera.turn), weights) }
+  }
+}
+
+test "rotations of any size turn the short way from each point to the next" (
+  chain: Chain,
+  drawn: Table,
+  seed: u64,
+) {
+  var rng = random.new(seed)
+  rule = drawn.rule()
+  turns = chain.points.map(_ => {
+    Quat.from_rotation_vector(vec3(rng.float(), rng.float(), rng.float()) * 12.0)
+  })
+
+  // One lap of a loop may end with the other sign, but two never do.
+  laps = if chain.is_closed { 2 } else { 1 }
+  path = walked(List.filled(laps, turns).flat_map(lap => lap))
+  corners = List.filled_by(path.size, at => at).filter(at => chain.is_fixed(at % turns.size))
+  parts = List.filled_by(4, part => {
+    values = path.map(it => [it.x, it.y, it.z, it.w][part])
+    model(values, chain.is_closed, corners, rule, chain.passes).map(((_, value)) => value)
+  })
+
+  poses = refined(chain, turns.map(turn => Pose { turn, at: vec3(0.0, 0.0, 0.0) }), rule)
+  cameras = refined(chain, turns.map(turn => Camera { turn }), rule)
+  for at, sample in chain.curve_of(turns, rule).all() {
+    expect poses[at].turn == sample.value and cameras[at].turn == sample.value
+    if sample.influences is [only] {
+      expect sample.value == turns[only.point]
+      continue
+    }
+
+    sum = vec4(parts[0][at], parts[1][at], parts[2][at], parts[3][at])
+    scaled = as_vector(sample.value) * sum.length()
+    expect min((scaled - sum).length(), (scaled + sum).length()) < 1e-9
+  }
 }
 
 test "a pose's rotation and place are refined by the table" (

@@ -50,6 +50,16 @@ test "the listed weights sum to one, and make the value" (chain: Chain, drawn: T
   }
 }
 
+test "the listed points are neighbors, in order along the chain" (chain: Chain, drawn: Table) {
+  for sample in chain.curve(drawn.rule()).all() {
+    points = sample.influences.map(share => share.point)
+    for at in 1..points.size {
+      next = points[at - 1] + 1
+      expect points[at] == if chain.is_closed { next % chain.points.size } else { next }
+    }
+  }
+}
+
 test "a value that comes from one original is an exact copy" (chain: Chain, drawn: Table) {
   values = chain.values().map(value => value + 0.1)  // Whole numbers would seldom be rounded.
   for sample in chain.curve_of(values, drawn.rule()).all() {
