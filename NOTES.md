@@ -2,7 +2,6 @@
 
 ## Open questions
 - Under some lopsided rules with negative weights, or with zeros between their weights, the chain's turned image leaves a gap beside an end or a corner, which more passes don't close and may widen. `-3/4 7/8 3/4 1/8; -3/8 -1/8 9/8 3/8` is proved smooth, but on the open chain 0, 1, 0, 0, ten passes give a curve that jumps from 0 straight to 1.01. `7/9 0 0 2/9; 5/7 0 0 2/7` converges, and leaves a gap too. Such a curve is returned as it is. Should it be refused, or should `examine` give a verdict on ends too?
-- SPEC.md doesn't say which way a rotation goes past a point that has no weight. Here that point is skipped, so `1/2 0 1/2` blends 0, 100 and 200 degrees to -80. To get 100, the point would have to be listed as an influence, with a weight of zero.
 
 ## Rules that must always hold
 1. A portion that I refine has exactly the values that I'd get by refining everything and slicing.
@@ -20,8 +19,9 @@
 - If a rule's new points fall between the old ones, as Chaikin's do, each corner and end is an extra refined point, half a step from its neighbors. Otherwise it replaces the point that falls on it.
 - Corners may be listed in any order and more than once. An empty chain gives an empty curve, and no passes give the chain back.
 - A loop's refined points start at its first original point, and the first isn't repeated at the end. A portion doesn't wrap around.
-- Influences are in order along the chain, and each point is listed once. A point with no weight is left out, unless a small loop meets it twice and the two weights cancel.
-- A refined value that comes from just one original is an exact copy of it.
+- Influences are in order along the chain, and each point is listed once. A point with no weight is listed, with a weight of zero, if it lies between two that have some, even across a loop's seam. Otherwise it's left out, unless a small loop meets it twice and the two weights cancel.
+- A point with no weight is given to a user's own type to blend. It doesn't change a number, a vector or a color, even if it's infinite or NaN.
+- A refined value that comes from just one original is an exact copy of it, and lists only that one, even if its rule goes around a loop to meet it again.
 - Coordinates are added as F64s, and F32s are rounded once, at the end. A sum that's too large for its type becomes infinite, and isn't refused.
 - Colors mix in linear light, weighted by their opacity, and a channel that overshoots is clamped.
-- Rotations turn the short way from each influence to the next, skipping any point that has no weight, and are blended as normalized quaternions. An exact half turn goes the way that its two quaternions' signs say. If they cancel exactly, the first is used.
+- Rotations turn the short way from each original point to the next, whether or not it has any weight, and are blended as normalized quaternions. An exact half turn goes the way that its two quaternions' signs say. If they cancel exactly, the first is used.

@@ -57,7 +57,7 @@ A verdict is about the rule's effect on numbers and coordinates, away from ends 
 | `at(index)`, `portion(from, to)`, `all()` | Refines one point, those from `from` up to but not including `to`, or all of them. |
 | `index_of(point)` | Finds the first refined point that's at or after an original one. |
 
-Each refined point is a `Sample`, with its `value`, its `position` along the chain (2.5 is halfway from point 2 to point 3) and its `influences`, which are original points and their weights.
+Each refined point is a `Sample`, with its `value`, its `position` along the chain (2.5 is halfway from point 2 to point 3) and its `influences`, which are original points and their weights. Those are an unbroken run along the chain, so a point with no weight is listed, with a weight of zero, if it lies between two that have some.
 
 These calls fail with a `CurveError` for an index that's out of range, for more than 2^56 points, or if a diverging rule's weights have outgrown floats. They have once a point's weights, in any pass, total over a million without their signs.
 
@@ -82,6 +82,8 @@ Stroke is Blendable {
 }
 ```
 
+`blend` is given those points with no weight too, since a rotation turns the short way from each point to the next. The built-in types leave them out of their sums. If you add up numbers yourself, do the same, or an infinite one will give NaN.
+
 Each value is blended once, straight from the originals, so a color isn't rounded again with every pass.
 
 ## What's proved
@@ -98,9 +100,9 @@ These hold for calls that return. The ones about curves are proved for chains of
 ## What's only tested, or checked as it runs
 - The refined values and positions are compared with a model that applies the table pass by pass, on generated rules and chains. For F64s, that goes up to 24 points, and ten passes or 1,024 points to an edge. Beyond that, points on a cubic are tested to stay on it for up to 52 passes.
 - F32s, vectors, colors, rotations and poses are compared with the same model, part by part, on up to six points and three passes. The colors' sRGB curve comes from Stet's `colors`, in both the code and the model.
-- A vector of F32s is exactly the vector of F64s, rounded. Rotations don't jump under nine smooth rules, even across exact half turns, and have length one however nearly they cancel.
+- A vector of F32s is exactly the vector of F64s, rounded. Rotations of any size turn the short way from each point to the next, alone, in a pose or in a user's type. They don't jump under nine smooth rules, even across exact half turns, and have length one however nearly they cancel.
 - A tiny change to one of those nine tables makes a tiny change to its curve. On evenly spaced points, away from the ends, a smooth rule's values are within a quarter of an edge of their positions, unless negative weights put its balance near an end of its table or beyond. A convergent rule whose weights are all positive closes in on its corners.
-- A listed point does affect the value, it's listed once, and the listed weights make the value. A value that has one original is an exact copy of it.
+- The listed points are an unbroken run, each is listed once, and their weights make the value. A point affects a number only if it has some weight. A value that has one original is an exact copy of it.
 - A loop gives the values of the open chain that you'd get by cutting it at a corner, even if that's its only one.
 - Generated tables are read from text just as they're written, and are refused if a row's sum is off.
 - The test of smoothness finds the known answers for nine well-known rules and for B-splines up to degree twelve, and real curves shrink as fast as its evidence says.

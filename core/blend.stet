@@ -5,8 +5,8 @@ import vectors { Vec2, Vec3, Vec4 }
 import extra/space { Pose, Quat }
 
 pub trait Blendable: Owned + Copy {
-  // Returns the weighted average of some values, which are in order along the chain. The weights
-  // sum to one, apart from rounding, and some may be negative.
+  // Returns the weighted average of some neighboring values, which are in order along the chain.
+  // The weights sum to one, apart from rounding, and some may be negative or zero.
   blend(values: [Self], weights: [F64]) -> Self uses nothing
     require 0 < values.size == weights.size
 }
@@ -114,6 +114,7 @@ Pose<T: Float> is Blendable {
 fn weighted_sum<T, Number: Float>(values: [T], weights: [F64], part: fn(T) -> Number) -> Number {
   var sum = 0.0, rest = Number(0)
   for at, value in values {
+    if weights[at] == 0.0 { continue }  // Zero times an infinity would be NaN.
     number = part(value)
     real = Number(number.real())
     sum += weights[at] * number.real()

@@ -18,7 +18,8 @@ pub data Sample<T: Blendable> {
   value: T,
   // How far along the chain it is. At 2.5, it's halfway from the original point 2 to point 3.
   position: F64,
-  // The original points that it's blended from, once each, in order along the chain.
+  // The original points that it's blended from, once each, in order along the chain. A point
+  // with no weight is listed too, if it lies between two that have some.
   influences: List<Influence>,
 }
 
@@ -82,12 +83,19 @@ fn Curve.blend_at(self, place: Int, span: Span?) -> Sample<T>? {
   }
 
   shares = wrapped(try @stencil.trace(place, @passes, span), @points.size)
+  prove if span is some(ends)
+      and -@points.size <= ends.from <= ends.to < 2 * @points.size
+      and (@passes > 0 or 2 * ends.from <= place <= 2 * ends.to) {
+    every share in shares { is_within(share.point, ends, @points.size) }
+  }
 
   // The shares make the value and the influences are what's listed. Each sum rounds differently.
-  influences = merged(shares)
+  var influences = merged(shares, @points.size)
   if not (is_whole(shares) and is_whole(influences)) { return none }
 
-  // A lone original is copied, since blending it with itself might round it.
+  // A lone original is copied, since blending it with itself might round it. So if a rule goes
+  // around a loop to meet it again, the points on the way don't count.
+  if is_lone(shares) { influences.truncate(1) }
   Sample {
     value: if influences is [only] {
       @points[only.point]
@@ -134,8 +142,15 @@ fn is_whole(shares: [Influence]) -> Bool {
   (total - 1.0).abs() <= weight_tolerance
 }
 
+// Only the first point has any weight.
+fn is_lone(shares: [Influence]) -> Bool {
+  shares.all(share => share.weight == 0.0 or share.point == shares[0].point)
+}
+
 // A rule can reach all the way around a small loop, and meet the same point again.
-fn merged(shares: [Influence]) -> List<Influence> {
+fn merged(shares: [Influence], count: Size) -> List<Influence> {
+  require every at, share in shares { share.point == (shares[0].point + at).floor_mod(count) }
+
   claim every share in shares {
     any listed in result { listed.point == share.point }
   }
@@ -148,14 +163,9 @@ fn merged(shares: [Influence]) -> List<Influence> {
     every earlier in 0..later { result[earlier].point != result[later].point }
   }
 
-  var influences = List<Influence>()
-  for share in shares {
-    match influences.find_where(earlier => earlier.point == share.point) {
-      some(at) => influences[at].weight += share.weight
-      none => influences.push(share)
-    }
-  }
-
+  var influences = copy shares.first_items(count)
+  for at in count..shares.size { influences[at % count].weight += shares[at].weight }
+  prove every at, share in shares { influences[at % count].point == share.point }
   influences
 }
 

@@ -85,9 +85,9 @@ pub fn Stencil.parity(self, passes: Int) -> Int {
   if @rows.size % 2 == 0 or passes % 2 != 0 { 1 } else { 0 }
 }
 
-// Returns the originals that make up the point at `place`, in order along the chain. They're
-// numbered as if the chain went on forever in both directions. Returns none if their weights get
-// too large for floats.
+// Returns the originals that make up the point at `place`, from the first that has any weight to
+// the last. They're numbered as if the chain went on forever in both directions. Returns none if
+// their weights get too large for floats.
 pub fn Stencil.trace(self, place: Int, passes: Size, span: Span?) -> List<Influence>? {
   // Each pass keeps the shares within the span. With no passes, the place has to be there already.
   claim if result is some(found)
@@ -95,6 +95,10 @@ pub fn Stencil.trace(self, place: Int, passes: Size, span: Span?) -> List<Influe
       and ends.from <= ends.to
       and (passes > 0 or 2 * ends.from <= place <= 2 * ends.to) {
     every share in found { ends.from <= share.point <= ends.to }
+  }
+
+  claim if result is some(found) {
+    every at, share in found { share.point == found[0].point + at }
   }
 
   var window = Window { first: place, weights: [1.0] }, corners = CornerShares {}
@@ -130,7 +134,21 @@ pub fn Stencil.trace(self, place: Int, passes: Size, span: Span?) -> List<Influe
   }
 
   shares.retain(share => share.weight != 0.0)
-  shares
+  unbroken(shares)
+}
+
+// Puts in each point that the shares skip, with no weight. A rotation needs it to find its way.
+fn unbroken(shares: [Influence]) -> List<Influence> {
+  claim every at, share in result { share.point == result[0].point + at }
+  claim every share in result {
+    shares.size > 0 and shares[0].point <= share.point <= shares[shares.size - 1].point
+  }
+
+  if shares.is_empty() { return [] }
+  (first, last) = (shares[0].point, shares[shares.size - 1].point)
+  var run = List.filled_by(last - first + 1, at => Influence { point: first + at, weight: 0.0 })
+  for share in shares { run[share.point - first].weight = share.weight }
+  run
 }
 
 // Hands each share on to the points of the pass before, whose places have the given parity.

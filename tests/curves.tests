@@ -61,6 +61,28 @@ test "a point lists the originals that it's blended from" {
   expect shares(curve, 5) == [(1, 0.625), (2, 0.375)]
 }
 
+test "a point with no weight is listed only if it lies between two that have some" {
+  rule = Rule.parse("1/2 0 1/2; 0 1/2 1/2")
+  open = Curve<F64>.open([0.0; 3].list(), rule, 1)
+  expect shares(open, 2) == [(0, 0.5), (1, 0.0), (2, 0.5)]
+  expect shares(open, 1) == [(0, 0.5), (1, 0.5)]
+  expect shares(Curve<F64>.closed([0.0; 3].list(), rule, 1), 0) == [(2, 0.5), (0, 0.0), (1, 0.5)]
+}
+
+test "a point whose weights cancel over two passes is listed in its place" {
+  rule = Rule.parse("-7/128 105/128 35/128 -5/128; -5/128 35/128 105/128 -7/128")
+  expect shares(Curve<F64>.open([0.0; 4].list(), rule, 2), 4)
+    == [(0, 221.0 / 2048.0), (1, 3689.0 / 4096.0), (2, 0.0), (3, -35.0 / 4096.0)]
+}
+
+test "a value that comes from one original lists only that one" {
+  pair = Curve<F64>.closed([3.0, 7.0], Rule.parse("1/2 0 1/2; 0 1/2 1/2"), 1)
+  expect pair.at(0).value == 7.0 and shares(pair, 0) == [(1, 1.0)]
+
+  line = Curve<F64>.open([0.0, 1.0, 2.0, 3.0, 4.0], Rule.four_point(), 1)
+  expect line.at(4).value == 2.0 and shares(line, 4) == [(2, 1.0)]
+}
+
 test "a point with a tiny weight still counts, and is listed" {
   whole = 1 << 62
   rule = Rule.parse("1 0; {whole - 1}/{whole} 1/{whole}")

@@ -26,13 +26,34 @@ test "index_of finds the first point at or after an original" (chain: Chain, dra
   }
 }
 
-test "a point changes exactly the values that list it" (chain: Chain, drawn: Table) {
-  for spoiled in 0..chain.points.size {
+// A small loop may meet a point twice, with weights that cancel. Over this many laps, they're
+// apart.
+fn unrolled(chain: Chain, rule: Rule) -> Curve<F64> {
+  if not chain.is_closed { return chain.curve(rule) }
+  values = List.filled(12, chain.values()).flat_map(lap => lap)
+  corners =
+    List.filled_by(values.size, at => at).filter(at => chain.is_fixed(at % chain.points.size))
+  Curve.closed(values, rule, chain.passes, corners)
+}
+
+test "a point changes exactly the values that give it weight, which list it once" (
+  chain: Chain,
+  drawn: Table,
+) {
+  (count, laps) = (chain.points.size, unrolled(chain, drawn.rule()))
+  for spoiled in 0..count {
     var values = chain.values()
     values[spoiled] = 0.0 / 0.0
-    for sample in chain.curve_of(values, drawn.rule()).all() {
+    for at, sample in chain.curve_of(values, drawn.rule()).all() {
+      run = laps.at(at).influences
+      expect run[0].weight != 0.0 and run[run.size - 1].weight != 0.0
+
+      weighty = Set.of(run.filter(share => share.weight != 0.0).map(share => share.point % count))
+      expect sample.value.is_nan() == weighty.has(spoiled)
+
+      is_between = weighty.size > 1 and run.any(share => share.point % count == spoiled)
       listings = sample.influences.count(share => share.point == spoiled)
-      expect listings == if sample.value.is_nan() { 1 } else { 0 }
+      expect listings == if weighty.has(spoiled) or is_between { 1 } else { 0 }
     }
   }
 }
@@ -113,8 +134,12 @@ test "a loop is the open chain that you get by cutting it at a corner" (
       // A lone original is copied, even if the open chain has it at both ends and blends the two.
       expect sample.value
         == if sample.influences is [only] { chain.values()[only.point] } else { expected.value }
+
+      weighty = expected.influences.filter(share => share.weight != 0.0)
+      is_lone = weighty.all(share => share.point % count == weighty[0].point % count)
+      listed = if is_lone { weighty } else { expected.influences }
       expect sample.influences.map(share => share.point)
-        == Set.of(expected.influences.map(share => (cut + share.point) % count)).keys()
+        == Set.of(listed.map(share => (cut + share.point) % count)).keys()
     }
   }
 }

@@ -139,6 +139,27 @@ test "a steady spin doesn't twitch where a point's weights cancel" {
   expect is_heading(Curve.open(poses, rule, 2).at(4).value.turn, 89.288, within_degrees: 0.001)
 }
 
+test "a point with no weight doesn't spoil a number or a vector, whatever it holds" {
+  wild = each(F64.infinity(), -F64.infinity(), 0.0 / 0.0)
+  (numbers, rule) = ([0.0, wild, 4.0].list(), skipping_rule())
+  expect Curve.open(numbers, rule, 1).at(2).value == 2.0
+  expect Curve.open(numbers.map(x => F32(x)), rule, 1).at(2).value == 2.0
+  expect Curve.open(numbers.map(x => vec2(x, x)), rule, 1).at(2).value == vec2(2.0, 2.0)
+
+  poses = numbers.map(x => Pose { turn: heading(0.0), at: vec3(x, x, x) })
+  expect Curve.open(poses, rule, 1).at(2).value.at == vec3(2.0, 2.0, 2.0)
+
+  strokes = numbers.map(x => Stroke { at: vec2(x, x), width: x })
+  expect Curve.open(strokes, rule, 1).at(2).value == Stroke { at: vec2(2.0, 2.0), width: 2.0 }
+}
+
+test "a color with no weight adds no tint and no opacity" {
+  alpha = u8(each(0, 90, 255))
+  (red, green) = (colors.rgb(255, 0, 0).with_alpha(alpha), colors.rgb(0, 255, 0).with_alpha(alpha))
+  curve = Curve.open([red, colors.rgb(0, 0, 255), green].list(), skipping_rule(), 1)
+  expect curve.at(2).value == midpoint(red, green)
+}
+
 test "rotations that cancel out still give a rotation" {
   (still, flipped) = (Quat<F64>.identity(), Quat<F64> { parts: [0.0, 0.0, 1.0, 0.0] })
   back = Quat<F64> { parts: [0.0, 0.0, 0.0, -1.0] }
