@@ -1,7 +1,7 @@
 # Notes
 
 ## Open questions
-- Under some lopsided rules with negative weights, or with zeros between their weights, the chain's turned image leaves a gap beside an end or a corner, which more passes don't close and may widen. `-3/4 7/8 3/4 1/8; -3/8 -1/8 9/8 3/8` is proved smooth, but on the open chain 0, 1, 0, 0, ten passes give a curve that jumps from 0 straight to 1.01. `7/9 0 0 2/9; 5/7 0 0 2/7` converges, and leaves a gap too. Such a curve is returned as it is. Should it be refused, or should `examine` give a verdict on ends too?
+None.
 
 ## Rules that must always hold
 1. A portion that I refine has exactly the values that I'd get by refining everything and slicing.
@@ -10,10 +10,12 @@
 4. My rule is called smooth, or convergent, only when the test has proved it. Otherwise it's undecided.
 5. If a point isn't listed as influencing a refined value, moving it doesn't change that value. No influence crosses a corner.
 6. The refined values are the ones that I'd get by applying my table by hand, pass after pass, apart from rounding.
+7. I'm told that my curve joins its ends and corners only when the test has proved it.
 
 ## Other rules
 - Smooth means at least one continuous derivative. A rule that's only proved to converge, as a fractal's may be, has its smoothness undecided.
 - Past an end or a corner, a rule sees the chain's own side turned half a turn about that point. That keeps straight lines straight, and evenly spaced too under a symmetric smooth rule.
+- Every symmetric table that's proved to converge joins, at the same limit. A higher limit never loses that verdict.
 - A weight is a whole number or a fraction such as `-1/16`, whose parts fit in an Int and whose denominator is positive. Decimals are refused. Rows end at `;` or at the end of a line, and blank ones are skipped.
 - A table is centered on the chain by its weights, so padding it with zeros or starting it at another row changes nothing. If just one row copies a point, that row falls on the point. Otherwise the point is at the center of mass of its weights in the new points, to the nearest half step, and a tie falls on a new point. But it's kept half an old edge inside the stretch that it affects, or at the middle of a shorter one.
 - If a rule's new points fall between the old ones, as Chaikin's do, each corner and end is an extra refined point, half a step from its neighbors. Otherwise it replaces the point that falls on it.

@@ -1,6 +1,6 @@
 # subdivide
 
-A Stet package that refines a chain of points, colors or poses under a small table of weights. Cutting the corners off a polygon again and again gives a smooth curve, and other weights give fractals. It refines only the part that you ask for, keeps marked corners sharp, says which original points influence each new one, and tests whether a rule is smooth.
+A Stet package that refines a chain of points, colors or poses under a small table of weights. Cutting the corners off a polygon again and again gives a smooth curve, and other weights give fractals. It refines only the part that you ask for, keeps marked corners sharp, says which original points influence each new one, and tests whether a rule is smooth and whether its curves meet their corners.
 
 Add it with `stet add PATH/TO/THIS/FOLDER local/subdivide`. It uses no ports.
 
@@ -10,7 +10,8 @@ import vectors { vec2 }
 
 fn main() {
   rule = Rule.parse("3/4 1/4; 1/4 3/4")
-  Console.print("{rule.examine().smoothness()}")  // smooth(1)
+  found = rule.examine()
+  Console.print("{found.smoothness()}, {found.joining()}")
 
   square = [vec2(0.0, 0.0), vec2(8.0, 0.0), vec2(8.0, 8.0), vec2(0.0, 8.0)].list()
   curve = Curve.closed(square, rule, passes: 2, corners: [0])
@@ -22,7 +23,7 @@ fn main() {
 }
 ```
 ```text
-smooth(1)
+smooth(1), joins
 0, 0 from [0]
 1, 0 from [0, 1]
 3, 0 from [0, 1]
@@ -46,7 +47,11 @@ A table's columns stand for neighboring points, and each row blends them into on
 
 `rule.examine()` applies the difference test of Dyn, Gregory and Levin, in exact arithmetic. Its `convergence()` is `:converges` or `:undecided`. Its `smoothness()` is `:smooth(n)`, for at least n continuous derivatives, or `:undecided`. Its `evidence` says how fast each order of differences shrinks. `examine(max_rows: 65_536)` searches further than the default of 4,096.
 
-A verdict is about the rule's effect on numbers and coordinates, away from ends and corners. Beside those, a lopsided rule with negative weights, or with zeros between its weights, can leave a gap, even if it's smooth. As with any spline, a smooth rule can still draw a cusp where your points double back.
+Those two verdicts are about the curve away from its ends and corners. **Before you use an open chain or a corner, read the third, `joining()`.** It's `:joins` if, for any chain, the curve converges and comes to meet each end and each corner, from both sides, as the passes grow. That says nothing of the slope there. Otherwise it's `:undecided`, as it always is when convergence is. `max_rows` limits this search too, so a higher one may settle it.
+
+Every symmetric table that's proved to converge joins, as those above do, and so do most lopsided ones. But `-3/4 7/8 3/4 1/8; -3/8 -1/8 9/8 3/8` is smooth, and still tears its curve from its ends. Such a curve is returned as it is, and this verdict is the only warning.
+
+All three verdicts are about the rule's effect on numbers and coordinates. As with any spline, a smooth rule can still draw a cusp where your points double back.
 
 ## Curves
 | Call | What it does |

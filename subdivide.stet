@@ -24,4 +24,5 @@ pub type CurveError = layout.CurveError
 pub type Examination = smoothness.Examination
 pub type Convergence = smoothness.Convergence
 pub type Smoothness = smoothness.Smoothness
+pub type Joining = smoothness.Joining
 pub type Evidence = smoothness.Evidence

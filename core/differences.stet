@@ -80,7 +80,7 @@ pub fn of_differences(mask: [Integer], arity: Int, scale: Int) -> List<Integer>?
 }
 
 // A mask is zero beyond its ends.
-fn item(mask: [Integer], at: Int) -> Integer { mask.get(at) else Integer.from_int(0) }
+pub fn item(mask: [Integer], at: Int) -> Integer { mask.get(at) else Integer.from_int(0) }
 
 // Makes one pass over some values that have zeros all around them.
 pub fn refine(values: [Integer], mask: [Integer], arity: Int) -> List<Integer> {
@@ -100,7 +100,7 @@ pub fn refine(values: [Integer], mask: [Integer], arity: Int) -> List<Integer> {
   refined
 }
 
-fn add_multiple(edit sums: List<Integer>, start: Int, mask: [Integer], factor: Integer) {
+pub fn add_multiple(edit sums: List<Integer>, start: Int, mask: [Integer], factor: Integer) {
   claim sums.size == (old sums).size
   claim every at, sum in sums {
     sum.value() == (old sums)[at].value() + factor.value() * term(exact(mask), at - start)

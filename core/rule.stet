@@ -76,7 +76,8 @@ pub fn Rule.mask(self) -> List<Fraction> {
   List.filled_by(arity * width, at => @rows[at % arity][width - 1 - at / arity])
 }
 
-// Tests whether the rule's curves converge, and how smooth they are.
+// Tests whether the rule's curves converge, how smooth they are, and whether they join their
+// corners.
 //
 // Several passes amount to one of a larger table. The test always tries a single pass, and then as
 // many as keep that table within `max_rows`. More rows take longer, and may prove more.

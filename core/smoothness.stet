@@ -8,6 +8,7 @@ import big { Integer }
 import ./criterion { after_passes, exact, is_common, is_derived, over, shrinks }
 import ./differences
 import ./fraction { Fraction }
+import ./joining
 import ./rule { Rule }
 
 // The test can't show that a rule fails, since more passes might have found a proof.
@@ -16,13 +17,19 @@ pub type Convergence = converges | undecided
 // A smooth rule's curves have at least this many continuous derivatives, which is 1 or more.
 pub type Smoothness = smooth(Int) | undecided
 
+// A rule that joins converges, and its curves come to meet each end and each corner, from both
+// sides. That says nothing of their slope there.
+pub type Joining = joins | undecided
+
 // Shows that one derivative is continuous. Its differences are refined by the mask of `numerators`
 // over `denominator`, and `passes` passes leave the largest at most `shrink` times what it was.
 // That's under 1, and is only rounded to a float after it has been compared.
 pub data Evidence { numerators: List<Integer>, denominator: Integer, passes: Int, shrink: F64 }
 
 // The first evidence is for the curve itself, the next for its first derivative, and so on.
-pub type Examination { pub readonly evidence: List<Evidence> }
+pub type Examination { pub readonly evidence: List<Evidence>, joins: Bool }
+
+pub Examination is Equal
 
 pub fn Examination.convergence(self) -> Convergence {
   if @evidence.is_empty() { :undecided } else { :converges }
@@ -30,6 +37,10 @@ pub fn Examination.convergence(self) -> Convergence {
 
 pub fn Examination.smoothness(self) -> Smoothness {
   if @evidence.size >= 2 { :smooth(@evidence.size - 1) } else { :undecided }
+}
+
+pub fn Examination.joining(self) -> Joining {
+  if @joins { :joins } else { :undecided }
 }
 
 pub fn examine(rule: Rule, max_rows: Size) -> Examination {
@@ -57,7 +68,7 @@ pub fn examine(rule: Rule, max_rows: Size) -> Examination {
     evidence.push(find_shrinking(mask, denominator, arity, max_rows) else break)
   }
 
-  Examination { evidence }
+  Examination { evidence, joins: not evidence.is_empty() and joining.closes_in(rule, max_rows) }
 }
 
 // Looks for the fewest passes of the mask that shrink whatever they're given.

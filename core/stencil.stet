@@ -43,7 +43,7 @@ pub fn Stencil.new(rule: Rule) -> Stencil {
 
 // Says which weight of the mask falls on the old point itself, as twice its index. That's the
 // weight that copies the point, if just one row does so, and otherwise where the mask balances.
-fn doubled_center(rule: Rule) -> Int {
+pub fn doubled_center(rule: Rule) -> Int {
   mask = rule.mask()
   var used = List<Int>(), copying = List<Int>()
   for at, weight in mask {

@@ -184,7 +184,7 @@ fn gap(rule: Rule, passes: Size) -> F64 {
   curve.portion(corner - 4, corner + 5).sum(sample => (sample.value - 4.0).abs())
 }
 
-// With zeros or negative weights a gap may stay open, which is a question in NOTES.md.
+// With zeros or negative weights a gap may stay open. Such a rule isn't said to join.
 test "a convergent rule with positive weights closes in on its corners" (
   arity: Arity,
   width: Width,
