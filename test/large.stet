@@ -25,4 +25,11 @@ fn main() {
   verdict = Rule.parse("0 1 0 0; -1/5 7/10 7/10 -1/5").examine(max_rows: 65_536).smoothness()
   Console.print("{verdict} after 16 passes: {Clock.monotonic() - start}")
   if verdict != :undecided { panic("a rough rule was called smooth") }
+
+  // The gaps beside a corner have a table of their own, which grows with the square of the width.
+  start = Clock.monotonic()
+  middle = "1/500 ".repeat(499)
+  joining = Rule.parse("3/2000 {middle} 1/2000; 1/2000 {middle} 3/2000").examine(2).joining()
+  Console.print("{joining} with 501 columns: {Clock.monotonic() - start}")
+  if joining != :joins { panic("a wide symmetric rule wasn't said to join") }
 }

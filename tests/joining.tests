@@ -115,3 +115,69 @@ test "a rule that's said to join closes in on each end and corner, from both sid
   rule = convergent_rule(edit rng)
   if joins(rule, max_rows: 16) { expect gap_left(rule) < 0.999 }
 }
+
+// Adding a table to its own mirror image makes it symmetric. One of them may be moved along by a
+// row, so that the new points fall both on the old ones and between them.
+fn symmetric(rule: Rule, shift: Size) -> Rule {
+  (arity, denominator) = (rule.rows.size, rule.rows[0][0].denominator)
+  mask = rule.mask().map(weight => weight.numerator) + List.filled(shift, 0)
+  sums = List.filled_by(mask.size, at => mask[at] + mask[mask.size - 1 - at])
+  width = sums.size.ceil_div(arity)
+  Rule(List.filled_by(arity, row => {
+    List.filled_by(width, column => Fraction {
+      numerator: sums.get(arity * (width - 1 - column) + row) else 0,
+      denominator: 2 * denominator,
+    })
+  }))
+}
+
+const limits: List<Size> = [0, 2, 4, 8, 9, 16, 27, 64, 256]
+
+test "a symmetric table joins at every limit that proves it to converge" (seed: u64) {
+  var rng = random.new(seed)
+  rule = symmetric(convergent_rule(edit rng), rng.below(2))
+  for max_rows in limits {
+    expect joins(rule, max_rows) == (rule.examine(max_rows).convergence() == :converges)
+  }
+}
+
+test "a higher limit never loses the verdict, which is only for a rule that converges" (seed: u64) {
+  var rng = random.new(seed)
+  rule = convergent_rule(edit rng)
+  found = limits.map(max_rows => rule.examine(max_rows))
+  expect found.map(it => it.joining() == :joins).is_sorted()
+  expect found.all(it => it.joining() == :undecided or it.convergence() == :converges)
+}
+
+test "the caller's limit bounds the search at corners too" {
+  rule = Rule.parse("0 0 3/4 1/4; 1/4 0 -1/8 7/8; 1/8 3/8 0 1/2; 1/4 -1/8 0 7/8")
+  expect rule.examine(max_rows: 16).convergence() == :converges
+  expect not joins(rule, max_rows: 16_383) and joins(rule, max_rows: 16_384)
+}
+
+test "mirroring a table, padding it or starting it at another row keeps its verdict" (seed: u64) {
+  var rng = random.new(seed)
+  rule = convergent_rule(edit rng)
+  zero = List.filled(1, Fraction { numerator: 0 })
+  mirrored = rule.rows.reversed().map(row => row.reversed())
+  padded = rule.rows.map(row => zero + zero + row + zero)
+  restarted = rule.rows[1..].map(row => row + zero) + [zero + rule.rows[0]]
+  for max_rows in [0, 16, 64] {
+    for rows in [mirrored, padded, restarted] {
+      expect joins(Rule(rows), max_rows) == joins(rule, max_rows)
+    }
+  }
+}
+
+// A gap that closes very slowly may stay undecided. So may one that would stay open, if the first
+// pass didn't happen to leave it shut. These tables are always the same, so those can be counted.
+test "of three hundred lopsided rules, nearly all whose gaps close are said to join" {
+  var rng = random.new(1), torn = 0, missed = 0
+  for _ in 0..300 {
+    rule = convergent_rule(edit rng)
+    closes = gap_left(rule) < 0.999
+    if joins(rule) { expect closes } else if closes { missed += 1 } else { torn += 1 }
+  }
+
+  expect missed <= 3 and torn >= 10
+}
