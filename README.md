@@ -47,7 +47,7 @@ A table's columns stand for neighboring points, and each row blends them into on
 
 `rule.examine()` applies the difference test of Dyn, Gregory and Levin, in exact arithmetic. Its `convergence()` is `:converges` or `:undecided`. Its `smoothness()` is `:smooth(n)`, for at least n continuous derivatives, or `:undecided`. Its `evidence` says how fast each order of differences shrinks. `examine(max_rows: 65_536)` searches further than the default of 4,096.
 
-Those two verdicts are about the curve away from its ends and corners. **Before you use an open chain or a corner, read the third, `joining()`.** It's `:joins` if, for any chain, the curve converges and comes to meet each end and each corner, from both sides, as the passes grow. That says nothing of the slope there. Otherwise it's `:undecided`, as it always is when convergence is. `max_rows` limits this search too, so a higher one may settle it.
+Those two verdicts are about the curve away from its ends and corners. **Before you use an open chain or a corner, read the third, `joining()`.** It's `:joins` if, for any chain, the curve converges and comes to meet each end and each corner, from both sides, as the passes grow. That says nothing of the slope there. Otherwise it's `:undecided`, as it always is when convergence is. `max_rows` limits this search too, so a higher one may settle it. Its cost grows with the cube of a table's width, and reaches seconds at a few hundred columns.
 
 Every symmetric table that's proved to converge joins, as those above do, and so do most lopsided ones. But `-3/4 7/8 3/4 1/8; -3/8 -1/8 9/8 3/8` is smooth, and still tears its curve from its ends. Such a curve is returned as it is, and this verdict is the only warning.
 
@@ -100,6 +100,7 @@ These hold for calls that return. The ones about curves are proved for chains of
 - No influence crosses a corner. On an open chain, a sample lists only points on its own side of each corner. On a loop, any two corners make two arcs, one of them across the seam, and a sample lists only points of its own arc. That says nothing about a loop with just one corner, which is only tested.
 - Every rule's rows sum to exactly one. `Rule.new` accepts every such table that has two or more rows of one length, and no other. Reading a table from text is only tested.
 - A rule is called convergent or smooth only if its differences pass the test exactly, for the curve and for each derivative that the verdict counts. That passing the test implies smoothness is a theorem from the literature, and isn't proved here.
+- A rule is said to join just when it's proved to converge and, on each side of a corner, the gaps between the nearest points narrow exactly, in a single pass or in some number that your limit allows. Those points are proved to take nothing from any further out. That passing this test implies joining is argued in core/joining.stet, and isn't proved. That the test's table of gaps matches real curves is only tested.
 - `examine()` gives the same answer as `examine(max_rows: 4096)`. It stops only when there's no next order of differences, or when that order doesn't shrink in a single pass or in any number that your limit allows. No evidence takes more passes than that.
 
 ## What's only tested, or checked as it runs
@@ -111,4 +112,5 @@ These hold for calls that return. The ones about curves are proved for chains of
 - A loop gives the values of the open chain that you'd get by cutting it at a corner, even if that's its only one.
 - Generated tables are read from text just as they're written, and are refused if a row's sum is off.
 - The test of smoothness finds the known answers for nine well-known rules and for B-splines up to degree twelve, and real curves shrink as fast as its evidence says.
+- Generated rules that are said to join do close in on their ends and corners, from both sides. Generated symmetric tables join at every limit that proves them to converge. Mirroring or padding a table keeps its verdict. Of 300 lopsided rules, three close in and are still undecided.
 - On every call, a sample's weights are checked for their size, and to sum to one within a millionth. Those checks don't prove a bound on the rounding in a value. On generated tables, at up to 2^44 points an edge, each F64 that's returned is tested against exact arithmetic, and is right to a millionth of the largest original. Ten convergent rules are tested not to be refused, at up to 2^52 points an edge.

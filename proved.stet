@@ -1,7 +1,9 @@
 // Laws about several calls. This file is only here for its proofs, and users can't import it.
 
 import vectors { Vec2 }
+import ./core/criterion { narrows_within }
 import ./core/curve { are_alike }
+import ./core/joining { Side }
 import ./core/smoothness { is_full_search, is_proof }
 import ./subdivide { Curve, Rule }
 
@@ -166,6 +168,19 @@ pub fn verdicts_go_as_far_as_the_limit(rule: Rule, max_rows: Size) -> ProofOnly<
 
   found = rule.examine(max_rows)
   proof_only(is_full_search(found.evidence, rule.mask(), rule.rows.size, max_rows))
+}
+
+// A rule is said to join just when it's proved to converge, and the gaps on both sides of a corner
+// narrow within the caller's limit.
+pub fn joining_is_proved(rule: Rule, max_rows: Size) -> ProofOnly<Bool> {
+  claim result
+
+  found = rule.examine(max_rows)
+  (joins, converges) = (found.joining() == :joins, found.convergence() == :converges)
+  (before, after) = (Side(rule, :before), Side(rule, :after))
+  proof_only(
+    joins == (converges and narrows_within(before, max_rows) and narrows_within(after, max_rows))
+  )
 }
 
 // README.md gives this default.

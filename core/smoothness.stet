@@ -5,10 +5,12 @@
 // goes for the slopes between neighbors, the curve has a continuous derivative, and so on.
 
 import big { Integer }
-import ./criterion { after_passes, exact, is_common, is_derived, over, shrinks }
+import ./criterion {
+  after_passes, exact, is_allowed, is_common, is_derived, narrows_within, over, shrinks,
+}
 import ./differences
 import ./fraction { Fraction }
-import ./joining
+import ./joining { Side }
 import ./rule { Rule }
 
 // The test can't show that a rule fails, since more passes might have found a proof.
@@ -46,6 +48,10 @@ pub fn Examination.joining(self) -> Joining {
 pub fn examine(rule: Rule, max_rows: Size) -> Examination {
   claim is_proof(result.evidence, rule.mask(), rule.rows.size)
   claim is_full_search(result.evidence, rule.mask(), rule.rows.size, max_rows)
+  claim (result.joining() == :joins)
+    == (result.evidence.size > 0
+      and narrows_within(Side(rule, :before), max_rows)
+      and narrows_within(Side(rule, :after), max_rows))
 
   arity = rule.rows.size
   fractions = rule.mask()
@@ -117,10 +123,6 @@ fn find_shrinking(mask: [Integer], denominator: Integer, arity: Int, max_rows: S
     repeated = differences.refine(repeated, mask, arity)
     whole = whole.mul(denominator)
   }
-}
-
-spec fn is_allowed(passes: Int, arity: Int, max_rows: Int) -> Bool {
-  passes == 1 or (passes > 1 and arity.power(passes) <= max_rows)
 }
 
 // No order took more passes than `max_rows` allows, and the next order, if there is one, doesn't
