@@ -101,6 +101,7 @@ These hold for calls that return. The ones about curves are proved for chains of
 - Every rule's rows sum to exactly one. `Rule.new` accepts every such table that has two or more rows of one length, and no other. Reading a table from text is only tested.
 - A rule is called convergent or smooth only if its differences pass the test exactly, for the curve and for each derivative that the verdict counts. That passing the test implies smoothness is a theorem from the literature, and isn't proved here.
 - A rule is said to join just when it's proved to converge and, on each side of a corner, the gaps between the nearest points narrow exactly, in a single pass or in some number that your limit allows. Those points are proved to take nothing from any further out. That passing this test implies joining is argued in core/joining.stet, and isn't proved. That the test's table of gaps matches real curves is only tested.
+- A higher limit never loses the verdict that a rule joins.
 - `examine()` gives the same answer as `examine(max_rows: 4096)`. It stops only when there's no next order of differences, or when that order doesn't shrink in a single pass or in any number that your limit allows. No evidence takes more passes than that.
 
 ## What's only tested, or checked as it runs

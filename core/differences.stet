@@ -48,9 +48,9 @@ pub fn of_differences(mask: [Integer], arity: Int, scale: Int) -> List<Integer>?
   }
 
   // It finds the one such mask whenever there is one.
-  claim every other: [Int] {
-    if other.size > 0 and is_derived(other, exact(mask), arity, scale) {
-      result is some(derived) and exact(derived) == other
+  claim every other: [Integer] {
+    if other.size > 0 and is_derived(exact(other), exact(mask), arity, scale) {
+      result is some(derived) and exact(derived) == exact(other)
     }
   }
 
@@ -65,9 +65,9 @@ pub fn of_differences(mask: [Integer], arity: Int, scale: Int) -> List<Integer>?
         == term(exact(weights), done) - term(exact(weights), done - arity)
     }
 
-    invariant every other: [Int] {
-      if is_derived(other, exact(mask), arity, scale) {
-        every done in 0..weights.size { weights[done].value() == other[done] }
+    invariant every other: [Integer] {
+      if is_derived(exact(other), exact(mask), arity, scale) {
+        every done in 0..weights.size { weights[done].value() == other[done].value() }
       }
     }
 

@@ -144,12 +144,12 @@ pub spec fn is_full_search(
   (every found in evidence {
     found.denominator.value() == denominator and is_allowed(found.passes, arity, max_rows)
   })
-    and every next: [Int] {
+    and every next: [Integer] {
       every passes: Int {
         if next.size > 0
-            and is_derived(next, last, arity, scale)
+            and is_derived(exact(next), last, arity, scale)
             and is_allowed(passes, arity, max_rows) {
-          not shrinks(next, denominator, arity, passes)
+          not shrinks(exact(next), denominator, arity, passes)
         }
       }
     }
