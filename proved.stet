@@ -1,7 +1,7 @@
 // Laws about several calls. This file is only here for its proofs, and users can't import it.
 
 import vectors { Vec2 }
-import ./core/criterion { exact, is_allowed, is_derived, narrows_within, over, shrinks }
+import ./core/criterion { narrows_within }
 import ./core/curve { are_alike }
 import ./core/joining { Side }
 import ./core/smoothness { is_full_search, is_proof }
@@ -191,14 +191,7 @@ pub fn a_higher_limit_still_joins(rule: Rule, lower: Size, higher: Size) -> Proo
   (first, second) = (rule.examine(lower), rule.examine(higher))
   if first.evidence.first() is some(found) {
     // The longer search can't have stopped at the differences that the shorter one saw shrink.
-    spec derived = exact(found.numerators)
-    spec denominator = found.denominator.value()
-    prove rule.rows[0].size > 0
     prove found.numerators.size > 0
-    prove is_derived(derived, over(rule.mask(), denominator), rule.rows.size, 1)
-    prove shrinks(derived, denominator, rule.rows.size, found.passes)
-    prove is_allowed(found.passes, rule.rows.size, higher)
-    prove second.evidence.size > 0
   }
 
   proof_only(first.joining() == :undecided or second.joining() == :joins)

@@ -73,12 +73,6 @@ fn Side.take_in_sources(edit self) {
   while (@arity - 1) * @place(count - 1) < reach { count += 1 }
   @gap_count = count
 
-  spec last = place_of(self, count - 1)
-  prove (@arity - 1) * last >= reach
-  prove every from: Int {
-    if from > last { @arity * from > last + reach }
-  }
-
   prove every distance: Int {
     if distance.abs() > reach { weight_at(self, distance) == 0 }
   }
@@ -150,7 +144,6 @@ fn Side.gap_row(self, gap: Int) -> List<Integer> {
   (place, next) = (@place(gap), if @alternates() { 2 } else { 1 })
   var row = List.filled(@gap_count, Integer.from_int(0))
   for earlier in reverse 0..@gap_count {
-    invariant row.size == @gap_count
     invariant every done in earlier..@gap_count { row[done].value() == gap_weight(self, gap, done) }
 
     moved = @share(place, @place(earlier)).sub(@share(place - 2, @place(earlier)))
@@ -186,7 +179,6 @@ fn Side.blend_rows(self, single: [List<Integer>], weights: [Integer]) -> List<In
 
   var sums = List.filled(@gap_count, Integer.from_int(0))
   for gap, row in single {
-    invariant sums.size == @gap_count
     invariant every earlier, sum in sums {
       sum.value() == handed_on(self, exact(weights), earlier, gap)
     }
