@@ -62,7 +62,9 @@ test "a rule that meets just one of its ends is undecided, and its curves are st
 test "a gap is judged exactly, where floats would see it stay the same" {
   (half, whole) = (1 << 61, 1 << 62)
   expect joins(Rule.parse("0 1 0; -{half - 1}/{whole} 1 {half - 1}/{whole}"), max_rows: 16)
-  expect not joins(Rule.parse("0 1 0; -{half + 1}/{whole} 1 {half + 1}/{whole}"), max_rows: 16)
+
+  found = Rule.parse("0 1 0; -{half + 1}/{whole} 1 {half + 1}/{whole}").examine(max_rows: 16)
+  expect found.convergence() == :converges and found.joining() == :undecided
 }
 
 test "two examinations can be compared" {
