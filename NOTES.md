@@ -11,6 +11,9 @@ None.
 5. If a point isn't listed as influencing a refined value, moving it doesn't change that value. No influence crosses a corner.
 6. The refined values are the ones that I'd get by applying my table by hand, pass after pass, apart from rounding.
 7. I'm told that my curve joins its ends and corners only when the test has proved it.
+8. An outline that I'm given is nowhere further than my tolerance from the finished curve, at the same position. If that can't be promised, it's refused.
+9. A portion of an outline is exactly what I'd get by outlining everything and slicing, and it succeeds whenever the whole does.
+10. In an outline too, my corners and ends stay exactly where I put them. Nothing reaches across a corner, not even to change which samples are chosen.
 
 ## Other rules
 - Smooth means at least one continuous derivative. A rule that's only proved to converge, as a fractal's may be, has its smoothness undecided.
@@ -27,3 +30,7 @@ None.
 - Coordinates are added as F64s, and F32s are rounded once, at the end. A sum that's too large for its type becomes infinite, and isn't refused.
 - Colors mix in linear light, weighted by their opacity, and a channel that overshoots is clamped.
 - Rotations turn the short way from each original point to the next, whether or not it has any weight, and are blended as normalized quaternions. An exact half turn goes the way that its two quaternions' signs say. If they cancel exactly, the first is used.
+- Each sample of an outline is exactly a refined point of the same chain, after some number of passes. Positions rise strictly, and every edge has a sample, at its start or inside it.
+- An outline of values that aren't numbers or vectors is at the positions that its measured parts alone would give.
+- An outline is refused for a tolerance that isn't finite and above zero, a rule that isn't proved to converge, or one that isn't proved to join the chain's ends or corners. That goes for a chain of one point or none too, though an empty chain has no ends.
+- A portion of an outline is refused if it depends on a measured coordinate that isn't finite, if the tolerance is too fine for its values or positions, or if it has more samples than the caller's limit.
