@@ -73,7 +73,7 @@ test "two examinations can be compared" {
 }
 
 // Draws small tables, with zeros and negative weights anywhere, until one converges.
-fn convergent_rule(edit rng: Rng) -> Rule {
+pub fn convergent_rule(edit rng: Rng) -> Rule {
   loop {
     (width, denominator) = (rng.between(2, 5), rng.between(4, 9))
     rule = Rule(List.filled_by(rng.between(2, 4), _ => {
