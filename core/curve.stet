@@ -82,15 +82,27 @@ fn Curve.blend_at(self, place: Int, span: Span?) -> Sample<T>? {
     every share in sample.influences { is_within(share.point, ends, @points.size) }
   }
 
-  shares = wrapped(try @stencil.trace(place, @passes, span), @points.size)
-  prove if span is some(ends)
-      and -@points.size <= ends.from <= ends.to < 2 * @points.size
-      and (@passes > 0 or 2 * ends.from <= place <= 2 * ends.to) {
-    every share in shares { is_within(share.point, ends, @points.size) }
+  traced = try @stencil.trace(place, @passes, span)
+  blended(@points, traced, position_of(place, @layout.per_edge))
+}
+
+pub fn position_of(place: Int, per_edge: Int) -> F64 { F64(place) / 2.0 / F64(per_edge) }
+
+// Makes a sample from what `Stencil.trace` found. Returns none if rounding has spoiled the weights.
+pub fn blended<T: Blendable>(
+  points: [T],
+  take traced: List<Influence>,
+  position: F64,
+) -> Sample<T>? {
+  claim if result is some(sample) {
+    every share in sample.influences {
+      any source in old traced { share.point == source.point.floor_mod(points.size) }
+    }
   }
 
   // The shares make the value and the influences are what's listed. Each sum rounds differently.
-  var influences = merged(shares, @points.size)
+  shares = wrapped(traced, points.size)
+  var influences = merged(shares, points.size)
   if not (is_whole(shares) and is_whole(influences)) { return none }
 
   // A lone original is copied, since blending it with itself might round it. So if a rule goes
@@ -98,11 +110,11 @@ fn Curve.blend_at(self, place: Int, span: Span?) -> Sample<T>? {
   if is_lone(shares) { influences.truncate(1) }
   Sample {
     value: if influences is [only] {
-      @points[only.point]
+      points[only.point]
     } else {
-      T.blend(shares.map(share => @points[share.point]), shares.map(share => share.weight))
+      T.blend(shares.map(share => points[share.point]), shares.map(share => share.weight))
     },
-    position: F64(place) / 2.0 / F64(@layout.per_edge),
+    position,
     influences,
   }
 }
