@@ -146,6 +146,13 @@ pub fn Layout.locate(self, index: Int) -> Spot fails CurveError {
   :place(2 * (index - @parity * passed) + @parity, @span_after(passed))
 }
 
+pub fn Layout.has_corners(self) -> Bool { not @corners.is_empty() }
+
+// Returns the span that holds the edge from an original point to the next.
+pub fn Layout.span_of(self, edge: Int) -> Span? {
+  @span_after(@corners.partition_point(corner => corner.point <= edge))
+}
+
 // Returns the stretch that follows so many corners. On a loop, it may cross the seam.
 fn Layout.span_after(self, passed: Size) -> Span? {
   first = try @corners.first()

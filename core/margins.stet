@@ -30,6 +30,8 @@ pub type Margins {
   // How far the passes slide a line along itself, and how far from there any part of it may end up.
   drift: F64,
   roughness: F64,
+  // The most that a row's sum is rounded by, for points that are at most 1.
+  rounding: F64,
 }
 
 // A line's point at the start of a patch's stretch, and how far it goes with each place.
@@ -53,27 +55,36 @@ pub fn Margins.new(mask: Mask, passes: Int, has_corners: Bool) -> Margins {
 
   // Each row puts a point of a line this far from where it belongs.
   arity = F64(mask.arity)
-  var slips = List.filled(mask.arity, 0.0)
+  var slips = List.filled(mask.arity, 0.0), bulks = List.filled(mask.arity, 0.0)
   for at, weight in mask.weights {
     slips[at % mask.arity] -= weight * F64(mask.offset + 2 * at) / arity
+    bulks[at % mask.arity] += weight.abs()
   }
 
   // Each later pass does the same, with shorter steps.
   (mean, all_passes) = (slips.sum() / arity, arity / (arity - 1.0))
   uneven = slips.map(slip => (slip - mean).abs()).max() else panic("a rule has rows")
+  (columns, heaviest) =
+    (mask.weights.size.ceil_div(mask.arity), bulks.max() else panic("a rule has rows"))
   Margins {
     stray,
     corner_stray,
     drift: mean * all_passes,
     roughness: uneven * gain(stray) * all_passes,
+    rounding: F64(columns + 1) * heaviest * F64.epsilon() / 2.0,
   }
 }
 
 // How far the finished curve moves, if each point moves by at most 1.
 fn gain(stray: F64) -> F64 { 1.0 + 2.0 * stray }
 
-pub fn Margins.gain(self, patch: Patch) -> F64 {
-  gain(if setting(patch.stretch) is :clear { @stray } else { max(@stray, @corner_stray) })
+// How far one pass's rounding may move the finished curve, for this patch or any that's cut from
+// it.
+// The gain counts twice: the points may grow by that much, and so may each error.
+pub fn Margins.noise(self, patch: Patch) -> F64 {
+  most = gain(if setting(patch.stretch) is :clear { @stray } else { max(@stray, @corner_stray) })
+  largest = patch.points.map(Point.length).max() else panic("a patch has points")
+  @rounding * largest * most * most
 }
 
 // Near a corner, only the step beside it has a constant. More passes take any other stretch clear.

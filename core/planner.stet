@@ -1,0 +1,233 @@
+// Chooses where an edge of an outline has its samples, looking only at the measured parts.
+//
+// A *knot* is a refined point that's been taken through enough passes to lie almost on the finished
+// curve. Each edge has one at its start. If the *chord* from there to the next edge's knot isn't
+// sure to be close enough to the curve, another knot goes in the middle, and so on for each half.
+//
+// An edge's first knot depends only on the points that shape the curve right there. So neighboring
+// edges agree on it without either one being planned, which is why a portion matches the whole.
+
+import ./layout { Layout }
+import ./margins { Distance, Line, Margins, setting }
+import ./measure { Gauge }
+import ./patch { Mask, Patch, Point, Stretch }
+import ./stencil { Span }
+
+// Distances are in tolerances (see `Gauge.seen_from`), and these share one out. The first is for
+// the chords as they're planned, the second for rounding a sample's value, and the third for
+// rounding its position. What's left covers the rounding of the margins themselves.
+const chord_share = 0.8125
+pub const value_share = 0.125
+const position_share = 0.03125
+
+// How near a knot has to be to the finished curve. A chord's check takes in its knots, so this only
+// has to leave room for a short enough chord to pass.
+const knot_share = 0.125
+
+// How many times a stretch may be halved, to narrow its margin, before its chord is given up on.
+const closer_looks = 2
+
+pub type OutlineError =
+  | bad_tolerance
+  | not_proved_to_converge
+  | not_proved_to_join
+  | no_such_point(Int)
+  | not_finite(Int)
+  | too_fine
+  | too_many_samples(Int)
+
+pub OutlineError is Shown {
+  fn text(self) -> Text {
+    match self {
+      :bad_tolerance => "the tolerance isn't a finite number above zero"
+      :not_proved_to_converge => "the rule isn't proved to converge, within max_rows"
+      :not_proved_to_join => "the rule isn't proved to join ends and corners, within max_rows"
+      :no_such_point(point) => "the chain has no point {point}"
+      :not_finite(point) => "point {point} has a measured coordinate that's infinite or NaN"
+      :too_fine => "the tolerance is too fine for the precision of the values or positions"
+      :too_many_samples(limit) => "there would be more samples than max_samples, which is {limit}"
+    }
+  }
+}
+
+// The refined point at `place` after so many passes, and its part as seen from its edge's start.
+pub data Knot { edge: Int, passes: Size, place: Int, point: Point }
+
+// A knot is asked for at a *node*, where two stretches meet. Under a rule such as Chaikin's it lies
+// half a step further on, and the chord before it has to cover that too. So this has a line, from
+// `approach` at the node to the knot, and the finished curve there is within `error` of it.
+data End { knot: Knot, node: Int, approach: Point, error: F64 }
+
+// `noise` is how far each pass's rounding may move the curve, on the edge that it's in.
+data Chord { start: Knot, end: End, noise: F64 }
+
+pub type Planner {
+  pub readonly gauge: Gauge,
+  pub readonly layout: Layout,
+  mask: Mask,
+  margins: Margins,
+  // A *tick* is a place of the last pass that a curve this long can have. This says how many of
+  // them there are to a place, after each number of passes.
+  ticks: List<Int>,
+}
+
+pub fn Planner.new(
+  take gauge: Gauge,
+  take layout: Layout,
+  take mask: Mask,
+  margins: Margins,
+) -> Planner {
+  most_per_edge = Size.largest() / max(layout.point_count, 1) - 1
+  var ticks: List<Int> = [1]
+  while ticks[0] <= most_per_edge / mask.arity { ticks.insert(0, ticks[0] * mask.arity) }
+  Planner { gauge, layout, mask, margins, ticks }
+}
+
+// Returns the knots from an original point up to the next, or just the last point of an open chain.
+pub fn Planner.knots(self, edge: Int, is_last: Bool, limit: Size) -> List<Knot> fails OutlineError {
+  span = @layout.span_of(edge)
+  if is_last { return [@first_knot(edge, span).knot] }
+
+  patch = @originals(edge, 2, span)
+  start = @first_knot(edge, span).knot
+  var end = @first_knot(edge + 1, span)
+  shift = @gauge.seen_from(edge, @gauge.parts[(edge + 1) % @gauge.parts.size])
+  (end.knot.point, end.approach) = (end.knot.point + shift, end.approach + shift)
+
+  var knots: List<Knot> = [start]
+  @cut(patch, Chord { start, end, noise: @margins.noise(patch) }, limit, edit knots)
+  knots
+}
+
+fn Planner.first_knot(self, edge: Int, span: Span?) -> End fails OutlineError {
+  if span is some(ends) and (edge == ends.from or edge == ends.to) {
+    _ = @part_at(edge)
+    knot = Knot { edge, passes: 0, place: 2 * edge, point: Point.zero() }
+    return End { knot, node: knot.place, approach: knot.point, error: 0.0 }
+  }
+
+  patch = @originals(edge, @mask.parity(), span)
+  @settle(patch, edge, @margins.noise(patch))
+}
+
+// Returns the patch for so many places from an edge's start, before any pass.
+fn Planner.originals(self, edge: Int, length: Int, span: Span?) -> Patch fails OutlineError {
+  stretch = Stretch {
+    passes: 0,
+    from: 2 * edge,
+    to: 2 * edge + length,
+    start: span.map(ends => 2 * ends.from),
+    end: span.map(ends => 2 * ends.to),
+  }
+
+  var spacing = 0.0
+  patch = Patch(@mask, stretch, 0, place => {
+    part = @part_at(place / 2)
+    spacing = max(spacing, @gauge.spacing_at(part))
+    @gauge.seen_from(edge, part)
+  })
+
+  if spacing / 2.0 > value_share { fail :too_fine }
+  patch
+}
+
+fn Planner.part_at(self, point: Int) -> Point fails OutlineError {
+  wrapped = point.floor_mod(@gauge.parts.size)
+  if not @gauge.parts[wrapped].is_finite() { fail :not_finite(wrapped) }
+  @gauge.parts[wrapped]
+}
+
+// Refines a patch that reaches from a node to its point, until that point will do as a knot.
+fn Planner.settle(self, take near: Patch, edge: Int, noise: F64) -> End fails OutlineError {
+  var patch = near
+  loop {
+    Stretch { passes, from: node, .. } = patch.stretch
+    (place, steps) = (node + patch.first.floor_mod(2), patch.points.size - 1)
+    point = patch.polygon_at(place)
+    slope = (patch.points[steps] - patch.points[0]) / F64(max(2 * steps, 1))
+    approach = point - slope.scale(F64(place - node))
+    Distance { polygon, margin } = @margins.distance(patch, Line { start: approach, slope })
+    if polygon + margin <= knot_share {
+      knot = Knot { edge, passes, place, point }
+      return End { knot, node, approach, error: polygon + margin + noise_after(passes, noise) }
+    }
+
+    if @is_deepest(patch) { fail :too_fine }
+    patch = patch.refined(@mask, @mask.arity * node, @mask.arity * node + @mask.parity())
+  }
+}
+
+// Adds the knots that are needed between the chord's own, which are at the two ends of the patch.
+fn Planner.cut(self, patch: Patch, chord: Chord, limit: Size, edit knots: List<Knot>)
+    fails OutlineError {
+  if @covers_approach(chord) and @fits(patch, chord, closer_looks) {
+    if not (@position_error(chord) <= position_share) { fail :too_fine }
+    return
+  }
+
+  if @is_deepest(patch) { fail :too_fine }
+  (left, right) = patch.halves(@mask)
+  Stretch { passes, from: node, .. } = right.stretch
+
+  // A knot that needed few passes may lie beyond the middle, and then the left half is behind it.
+  if node * @ticks[passes] <= @tick(chord.start) { return @cut(right, chord, limit, edit knots) }
+
+  middle = @settle(right.part(@mask, node, node + @mask.parity()), chord.start.edge, chord.noise)
+  @cut(left, Chord { ..chord, end: middle }, limit, edit knots)
+  if knots.size >= limit { fail :too_many_samples(limit) }
+  knots.push(middle.knot)
+  @cut(right, Chord { ..chord, start: middle.knot }, limit, edit knots)
+}
+
+// The chord is close enough to the finished curve, all along the patch's stretch.
+fn Planner.fits(self, patch: Patch, chord: Chord, looks: Int) -> Bool {
+  Stretch { passes, from, .. } = patch.stretch
+  Distance { polygon, margin } = @margins.distance(patch, @line(chord, passes, from))
+  room = chord_share - noise_after(passes, chord.noise)
+  if polygon + margin <= room { return true }
+
+  // Looks near a corner are free, since each pass leaves only a few stretches there.
+  looks_left = if setting(patch.stretch) is :clear { looks - 1 } else { looks }
+  if polygon - margin > room or looks_left < 0 or @is_deepest(patch) { return false }
+  (left, right) = patch.halves(@mask)
+  @fits(left, chord, looks_left) and @fits(right, chord, looks_left)
+}
+
+// The same, from its last node on. The two lines meet at the knot, so they're furthest at the node.
+fn Planner.covers_approach(self, chord: Chord) -> Bool {
+  End { knot, node, approach, error } = chord.end
+  (@line(chord, knot.passes, node).start - approach).length() + error <= chord_share
+}
+
+// The chord, as it's seen from a place after so many passes.
+fn Planner.line(self, chord: Chord, passes: Int, place: Int) -> Line {
+  slope = @slope(chord)
+  Line {
+    start: chord.start.point + slope.scale(F64(place * @ticks[passes] - @tick(chord.start))),
+    slope: slope.scale(F64(@ticks[passes])),
+  }
+}
+
+// How far the chord goes with each tick.
+fn Planner.slope(self, chord: Chord) -> Point {
+  (start, end) = (chord.start, chord.end.knot)
+  (end.point - start.point) / F64(@tick(end) - @tick(start))
+}
+
+// How far a reading of the chord may be moved by rounding its knots' positions to floats.
+fn Planner.position_error(self, chord: Chord) -> F64 {
+  if @has_exact_position(chord.start) and @has_exact_position(chord.end.knot) { return 0.0 }
+  2.0 * F64.epsilon() * F64(@tick(chord.end.knot)) * @slope(chord).length()
+}
+
+fn Planner.has_exact_position(self, knot: Knot) -> Bool {
+  is_binary = (@mask.arity & (@mask.arity - 1)) == 0
+  (knot.passes == 0 or is_binary) and knot.place <= 1 << 53
+}
+
+fn Planner.tick(self, knot: Knot) -> Int { knot.place * @ticks[knot.passes] }
+
+fn Planner.is_deepest(self, patch: Patch) -> Bool { patch.stretch.passes + 1 >= @ticks.size }
+
+// Measuring the originals rounds too, and so does comparing the points with a line.
+fn noise_after(passes: Int, noise: F64) -> F64 { F64(passes + 2) * noise }

@@ -1,0 +1,34 @@
+import ./measure { Measurable }
+import ./rule { Rule }
+
+fn planner_of(values: [F64], rule: Rule, corners: [Int], tolerance: F64) -> Planner {
+  gauge = Gauge { parts: values.map(value => value.coordinates()), is_f32: false, tolerance }
+  layout = Layout(:closed, values.size, corners, 1, 0)
+  Planner(gauge, layout, Mask(rule), Margins(Mask(rule), 1, layout.has_corners()))
+}
+
+fn places(knots: [Knot]) -> List<(Int, Int)> { knots.map(knot => (Int(knot.passes), knot.place)) }
+
+test "a straight edge has just its first point, even beside a corner" {
+  rule = each(Rule.chaikin(), Rule.cubic(), Rule.four_point())
+  planner = planner_of(List.filled_by(9, at => F64(at)), rule, [0, 8], 1e-6)
+  expect places(planner.knots(4, false, 9)) == [(0, 8)]
+  expect places(planner.knots(0, false, 9)) == [(0, 0)]
+}
+
+// This edge is a parabola, whose chords are off by 1/4 with no cuts, 1/16 with one, and so on.
+test "a bent edge is halved until its chords are close enough" {
+  (tolerance, count) = each((0.5, 1), (0.1, 2), (0.025, 4))
+  planner = planner_of(List.filled_by(9, at => F64(at * at)), Rule.cubic(), [], tolerance)
+  expect planner.knots(4, false, count).size == count
+}
+
+test "an edge is given up on as soon as it has too many knots" {
+  planner = planner_of([0.0, 1.0, 0.0], Rule.cubic(), [], 1e-11)
+  expect planner.knots(0, false, 3) fails :too_many_samples(3)
+}
+
+test "no knot takes more passes than a curve can have" {
+  expect planner_of([0.0; 3], Rule.chaikin(), [], 1.0).ticks[0] == 1 << 54
+  expect planner_of([0.0; 4], Rule.chaikin(), [], 1.0).ticks[0] == 1 << 53
+}
