@@ -6,6 +6,9 @@ import ./core/blend
 import ./core/curve
 import ./core/fraction
 import ./core/layout
+import ./core/measure
+import ./core/outline
+import ./core/planner
 import ./core/rule
 import ./core/smoothness
 import ./core/stencil
@@ -20,6 +23,10 @@ pub type Curve<T: Blendable> = curve.Curve<T>
 pub type Sample<T: Blendable> = curve.Sample<T>
 pub type Influence = stencil.Influence
 pub type CurveError = layout.CurveError
+
+pub trait Measurable = measure.Measurable
+pub type Outline<T: Blendable> = outline.Outline<T>
+pub type OutlineError = planner.OutlineError
 
 pub type Examination = smoothness.Examination
 pub type Convergence = smoothness.Convergence

@@ -65,11 +65,7 @@ pub fn Curve.index_of(self, point: Int) -> Int fails CurveError { @layout.index_
 // Refines just the one point.
 pub fn Curve.at(self, index: Int) -> Sample<T> fails CurveError {
   match @layout.locate(index) {
-    :corner(point) => Sample {
-      value: @points[point],
-      position: F64(point),
-      influences: [Influence { point, weight: 1.0 }],
-    }
+    :corner(point) => original(@points, point)
     :place(place, span) => @blend_at(place, span) else fail :lost_precision(index)
   }
 }
@@ -84,6 +80,14 @@ fn Curve.blend_at(self, place: Int, span: Span?) -> Sample<T>? {
 
   traced = try @stencil.trace(place, @passes, span)
   blended(@points, traced, position_of(place, @layout.per_edge))
+}
+
+pub fn original<T: Blendable>(points: [T], point: Int) -> Sample<T> {
+  Sample {
+    value: points[point],
+    position: F64(point),
+    influences: [Influence { point, weight: 1.0 }],
+  }
 }
 
 pub fn position_of(place: Int, per_edge: Int) -> F64 { F64(place) / 2.0 / F64(per_edge) }

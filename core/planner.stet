@@ -83,6 +83,8 @@ pub fn Planner.new(
   Planner { gauge, layout, mask, margins, ticks }
 }
 
+pub fn Planner.per_edge(self, passes: Size) -> Int { @mask.arity.pow(passes) }
+
 // Returns the knots from an original point up to the next, or just the last point of an open chain.
 pub fn Planner.knots(self, edge: Int, is_last: Bool, limit: Size) -> List<Knot> fails OutlineError {
   span = @layout.span_of(edge)

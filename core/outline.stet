@@ -1,0 +1,97 @@
+// Samples that follow the finished curve to within a tolerance, when they're joined by straight
+// lines. They're only chosen and refined when they're asked for.
+
+import ./blend { Blendable }
+import ./curve { Sample, blended, original, position_of }
+import ./layout { Layout, Shape }
+import ./margins { Margins }
+import ./measure { Gauge, Measurable }
+import ./patch { Mask }
+import ./planner { Knot, OutlineError, Planner, value_share }
+import ./rule { Rule }
+import ./stencil { Stencil }
+
+pub type Outline<T: Blendable> { points: List<T>, shape: Shape, stencil: Stencil, planner: Planner }
+
+// Outlines a chain of numbers or vectors with two ends, which stay fixed. So does each point whose
+// index is in `corners`. `max_rows` limits the rule's examination, as it does in `Rule.examine`.
+pub fn Outline.open<T: Measurable>(
+  take points: List<T>,
+  rule: Rule,
+  tolerance: F64,
+  corners: [Int] = [],
+  max_rows: Size = 4096,
+) -> Outline<T> fails OutlineError {
+  gauge = Gauge { parts: points.map(point => point.coordinates()), is_f32: T.is_f32, tolerance }
+  Outline.of_shape(:open, points, gauge, rule, corners, max_rows)
+}
+
+// Outlines a loop, in which the last point is followed by the first.
+pub fn Outline.closed<T: Measurable>(
+  take points: List<T>,
+  rule: Rule,
+  tolerance: F64,
+  corners: [Int] = [],
+  max_rows: Size = 4096,
+) -> Outline<T> fails OutlineError {
+  gauge = Gauge { parts: points.map(point => point.coordinates()), is_f32: T.is_f32, tolerance }
+  Outline.of_shape(:closed, points, gauge, rule, corners, max_rows)
+}
+
+fn Outline.of_shape(
+  shape: Shape,
+  take points: List<T>,
+  take gauge: Gauge,
+  rule: Rule,
+  corners: [Int],
+  max_rows: Size,
+) -> Outline<T> fails OutlineError {
+  if not (gauge.tolerance.is_finite() and gauge.tolerance > 0.0) { fail :bad_tolerance }
+  layout = Layout(shape, points.size, corners, 1, 0) catch e {
+    if e is :no_such_point(point) { fail :no_such_point(point) }
+    panic("with no passes, a chain has no more points than it came with")
+  }
+
+  found = rule.examine(max_rows)
+  evidence = found.evidence.first() else fail :not_proved_to_converge
+  if layout.has_corners() and found.joining() != :joins { fail :not_proved_to_join }
+
+  mask = Mask(rule)
+  margins = Margins(mask, evidence.passes, layout.has_corners())
+  Outline { points, shape, stencil: Stencil(rule), planner: Planner(gauge, layout, mask, margins) }
+}
+
+// Returns every sample, unless there are more than `max_samples`.
+pub fn Outline.all(self, max_samples: Size = 1_000_000) -> List<Sample<T>> fails OutlineError {
+  // Choosing is cheaper than refining, so it's all done first, and a refusal comes sooner.
+  var knots = List<Knot>()
+  for edge in 0..@points.size {
+    knots.append(@planner.knots(edge, @shape == :open and edge == @points.size - 1, max_samples))
+    if knots.size > max_samples { fail :too_many_samples(max_samples) }
+  }
+
+  var samples = List<Sample<T>>()
+  for knot in knots {
+    sample = @refine(knot) else fail :too_fine
+    if samples.last() is some(last) and not (last.position < sample.position) { fail :too_fine }
+    samples.push(sample)
+  }
+
+  samples
+}
+
+// Refines a knot just as a curve would. Returns none if rounding takes its position off its edge,
+// or its measured part further from the plan than the tolerance has room for.
+fn Outline.refine(self, knot: Knot) -> Sample<T>? {
+  Knot { edge, passes, place, point } = knot
+  if passes == 0 { return original(@points, edge) }
+
+  position = position_of(place, @planner.per_edge(passes))
+  if not (F64(edge) <= position < F64(edge + 1)) { return none }
+
+  gauge = @planner.gauge
+  traced = try @stencil.trace(place, passes, @planner.layout.span_of(edge))
+  part = gauge.rounded((try blended(gauge.parts, traced, position)).value)
+  if not ((gauge.seen_from(edge, part) - point).length() <= value_share) { return none }
+  blended(@points, traced, position)
+}

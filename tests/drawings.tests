@@ -1,0 +1,135 @@
+// Checks an outline against curves that are made with passes.
+
+import random { Rng }
+import subdivide { Blendable, Curve, Measurable, Outline, Rule, Sample }
+import vectors { Vec4 }
+
+// Everything that an outline is made from.
+pub data Drawing<T: Blendable> {
+  points: List<T>,
+  is_closed: Bool,
+  rule: Rule,
+  tolerance: F64,
+  corners: List<Int> = [],
+}
+
+pub fn Drawing.outline<T: Measurable>(self) -> Outline<T> {
+  if @is_closed {
+    Outline.closed(@points, @rule, @tolerance, @corners)
+  } else {
+    Outline.open(@points, @rule, @tolerance, @corners)
+  }
+}
+
+fn Drawing.curve(self, passes: Size) -> Curve<T> {
+  if @is_closed {
+    Curve.closed(@points, @rule, passes, @corners)
+  } else {
+    Curve.open(@points, @rule, passes, @corners)
+  }
+}
+
+fn Drawing.most_passes(self) -> Size {
+  var passes: Size = 0
+  loop {
+    _ = @curve(passes + 1) catch :too_many_points { return passes }
+    passes += 1
+  }
+}
+
+// Goes straight, at a steady pace, between the samples on either side of a position.
+pub fn Drawing.reading<T: Measurable>(self, samples: [Sample<T>], position: F64) -> Vec4<F64> {
+  passed = samples.partition_point(sample => sample.position <= position)
+  (before, after) = (samples[(passed - 1).floor_mod(samples.size)], samples[passed % samples.size])
+  start = before.position - if passed == 0 { F64(@points.size) } else { 0.0 }
+  end = after.position + if passed == samples.size { F64(@points.size) } else { 0.0 }
+  along = (position - start) / (end - start)
+  before.value.coordinates().scale(1.0 - along) + after.value.coordinates().scale(along)
+}
+
+// Returns the curve's first point that's at or after a position, or else its last.
+fn index_near<T: Blendable>(curve: Curve<T>, edge: Int, per_edge: Int, position: F64) -> Int {
+  steps = ((position - F64(edge)) * F64(per_edge)).to_int() else panic("it's within an edge")
+  min(curve.index_of(edge) + steps, curve.size() - 1)
+}
+
+// The furthest that the outline is from the deepest curve there is, in tolerances. It looks between
+// and right beside some of its samples, and ever nearer to each original point, from both sides.
+pub fn Drawing.worst_error<T: Measurable>(self, samples: [Sample<T>], edit rng: Rng) -> F64 {
+  points = @points.map(point => point.coordinates())
+  exact = Drawing {
+    points,
+    is_closed: @is_closed,
+    rule: @rule,
+    tolerance: @tolerance,
+    corners: @corners,
+  }
+
+  passes = @most_passes()
+  (deep, per_edge) = (exact.curve(passes), @rule.rows.size.pow(passes))
+  var indexes = List<Int>()
+  for _ in 0..min(samples.size, 24) {
+    at = rng.below(samples.size)
+    (start, end) = (samples[at].position, samples.get(at + 1)?.position else F64(@points.size))
+    for along in [0.0, 0.5, rng.float(), rng.float(), 0.999] {
+      position = start + along * (end - start)
+      edge = min(position.to_int() else panic("it's on the chain"), @points.size - 1)
+      indexes.push(index_near(deep, edge, per_edge, position))
+    }
+  }
+
+  for _ in 0..min(@points.size, 4) {
+    index = deep.index_of(rng.below(@points.size))
+    for shift in rng.between(1, 3)..24 by 3 {
+      for side in [-1, 1] {
+        indexes.push((index + side * (per_edge >> shift)).floor_mod(deep.size()))
+      }
+    }
+  }
+
+  var worst = 0.0
+  for index in indexes {
+    Sample { value, position, .. } = deep.at(index)
+    worst = max(worst, ((@reading(samples, position) - value) / @tolerance).length())
+  }
+
+  worst
+}
+
+// Some curve of the same chain has this very sample.
+pub fn Drawing.has_refined_point<T: Blendable + Equal>(self, sample: Sample<T>) -> Bool {
+  edge = sample.position.to_int() else return false
+  for passes in 0..=@most_passes() {
+    curve = @curve(passes)
+    index = index_near(curve, edge, @rule.rows.size.pow(passes), sample.position)
+    if curve.portion(max(index - 1, 0), min(index + 2, curve.size())).has(sample) { return true }
+  }
+
+  false
+}
+
+// Expects all that's promised of a whole outline, and returns it.
+pub fn Drawing.checked<T: Measurable + Equal>(self, seed: u64 = 1) -> List<Sample<T>> {
+  var rng = random.new(seed)
+  (samples, count) = (@outline().all(), @points.size)
+  for at in 1..samples.size { expect samples[at - 1].position < samples[at].position }
+
+  var edges = samples.map(sample => sample.position.floor())
+  edges.dedup()
+  expect edges == List.filled_by(count, edge => F64(edge))
+  for point in 0..count {
+    if not (@corners.has(point) or (not @is_closed and (point == 0 or point == count - 1))) {
+      continue
+    }
+
+    sample = samples[samples.partition_point(it => it.position < F64(point))]
+    expect sample.value == @points[point] and sample.position == F64(point)
+    expect sample.influences.map(share => (share.point, share.weight)) == [(point, 1.0)]
+  }
+
+  if count == 0 { return samples }
+  expect @is_closed or samples[samples.size - 1].position == F64(count - 1)
+  for _ in 0..3 { expect @has_refined_point(samples[rng.below(samples.size)]) }
+  expect @worst_error(samples, edit rng) <= 1.0
+  samples
+}

@@ -1,0 +1,118 @@
+// Outlines whose readings were worked out beforehand.
+
+import subdivide { Measurable, Outline, Rule, Sample }
+import vectors { Vec2, vec2 }
+import ./drawings { Drawing }
+
+type Point = Vec2<F64>
+
+const square: List<Point> = [vec2(0.0, 0.0), vec2(8.0, 0.0), vec2(8.0, 8.0), vec2(0.0, 8.0)]
+
+fn closed<T: Measurable>(take points: List<T>, take rule: Rule, tolerance: F64) -> Drawing<T> {
+  Drawing { points, is_closed: true, rule, tolerance }
+}
+
+fn open<T: Measurable>(take points: List<T>, take rule: Rule, tolerance: F64) -> Drawing<T> {
+  Drawing { points, is_closed: false, rule, tolerance }
+}
+
+fn expect_readings<T: Measurable>(drawing: Drawing<T>, samples: [Sample<T>], readings: [(F64, T)]) {
+  for (position, value) in readings {
+    expect (drawing.reading(samples, position) - value.coordinates()).length() <= drawing.tolerance
+  }
+}
+
+test "a square under Chaikin's rule" {
+  drawing = closed(square, Rule.chaikin(), 0.01)
+  samples = drawing.checked()
+  expect samples.size <= 160
+  expect_readings(drawing, samples, [
+    (0.0, vec2(1.0, 1.0)),
+    (0.25, vec2(2.25, 0.25)),
+    (0.5, vec2(4.0, 0.0)),
+    (3.75, vec2(0.25, 2.25)),
+  ])
+}
+
+fn spike() -> Drawing<Point> {
+  open(
+    List.filled_by(1001, at => vec2(F64(at), if at == 500 { 100.0 } else { 0.0 })),
+    Rule.cubic(),
+    0.01,
+  )
+}
+
+test "one tight bend takes samples only where it is" {
+  samples = spike().checked()
+  expect samples.size <= 1600
+  expect samples[0].value == vec2(0.0, 0.0) and samples[samples.size - 1].value == vec2(1000.0, 0.0)
+  expect_readings(spike(), samples, [
+    (250.0, vec2(250.0, 0.0)),
+    (499.0, vec2(499.0, 50.0 / 3.0)),
+    (500.0, vec2(500.0, 200.0 / 3.0)),
+  ])
+  expect spike().outline().all(max_samples: 1000) fails :too_many_samples(1000)
+}
+
+test "numbers that overshoot keep their timing" {
+  drawing = open<F64>([0.0, 100.0, 101.0, 200.0], Rule.four_point(), 0.1)
+  samples = drawing.checked()
+  expect samples.size <= 200
+  expect_readings(drawing, samples, [(1.25, 102.992), (1.5, 100.563), (1.75, 98.105)])
+}
+
+test "a square with two corners" {
+  drawing = Drawing { ..closed(square, Rule.cubic(), 0.01), corners: [0, 2] }
+  expect_readings(drawing, drawing.checked(), [(1.0, vec2(20.0 / 3.0, 4.0 / 3.0))])
+}
+
+test "a fractal" {
+  drawing = open<F64>([0.0, 1.0, 0.0, 0.0], Rule.parse("0 1 0 0; -1/4 3/4 3/4 -1/4"), 0.01)
+  expect_readings(drawing, drawing.checked(), [(0.5, 1.0), (1.25, 1.0625), (2.5, -0.25)])
+}
+
+test "a lopsided rule that's slow to meet its end" {
+  drawing = open<F64>([0.0, 1.0, 1.0, 0.0], Rule.parse("0 1 0; -2/5 1 2/5"), 0.1)
+  expect_readings(drawing, drawing.checked(), [
+    (0.5, 0.8),
+    (0.0625, 0.4096),
+    (1.0 / 1024.0, 0.1074),
+  ])
+}
+
+test "a rule that isn't proved to converge is refused" {
+  expect Outline.closed(square, Rule.parse("1; 1"), 0.5) fails :not_proved_to_converge
+  expect Outline.open(square, Rule.parse("1; 1"), 0.5) fails :not_proved_to_converge
+}
+
+test "a rule that isn't proved to join outlines a loop, but no end or corner" {
+  rule = Rule.parse("-3/4 7/8 3/4 1/8; -3/8 -1/8 9/8 3/8")
+  drawing = closed(square, rule, 0.5)
+  expect_readings(drawing, drawing.checked(), [(0.0, vec2(-9.89, 14.47))])
+  expect Outline.closed(square, rule, 0.5, corners: [1]) fails :not_proved_to_join
+  expect Outline.open(square, rule, 0.5) fails :not_proved_to_join
+}
+
+test "a tolerance has to be a finite number above zero" {
+  tolerance = each(0.0, -1.0, F64.infinity(), F64.nan())
+  expect Outline.closed(square, Rule.chaikin(), tolerance) fails :bad_tolerance
+}
+
+test "far from zero, F32s need a wider tolerance than F64s do" {
+  far = square.map(point => point + vec2(1e6, 1e6))
+  drawing = closed(far, Rule.chaikin(), 0.001)
+  expect_readings(drawing, drawing.checked(), [(0.5, vec2(1_000_004.0, 1e6))])
+
+  rounded = far.map(point => point.to_f32())
+  expect Outline.closed(rounded, Rule.chaikin(), 0.001).all() fails :too_fine
+  _ = closed(rounded, Rule.chaikin(), 1.0).checked()
+}
+
+test "an empty chain has no samples, and a lone point is its own outline" {
+  is_closed = each(false, true)
+  expect Drawing<F64> { points: [], is_closed, rule: Rule.chaikin(), tolerance: 1.0 }.checked()
+    .is_empty()
+
+  lone = Drawing<F64> { points: [0.1], is_closed, rule: Rule.chaikin(), tolerance: 1e-9 }
+  expect lone.checked().map(sample => sample.value) == [0.1]
+}
