@@ -63,9 +63,18 @@ fn Outline.of_shape(
 
 // Returns every sample, unless there are more than `max_samples`.
 pub fn Outline.all(self, max_samples: Size = 1_000_000) -> List<Sample<T>> fails OutlineError {
+  @portion(0, @points.size, max_samples)
+}
+
+// Returns the samples whose positions are from `from` up to but not including `to`, unless there
+// are more than `max_samples`. Only the points near those are looked at.
+pub fn Outline.portion(self, from: Int, to: Int, max_samples: Size = 1_000_000) -> List<Sample<T>>
+    fails OutlineError {
+  if not (0 <= from <= to <= @points.size) { fail :no_such_portion(from, to) }
+
   // Choosing is cheaper than refining, so it's all done first, and a refusal comes sooner.
   var knots = List<Knot>()
-  for edge in 0..@points.size {
+  for edge in from..to {
     knots.append(@planner.knots(edge, @shape == :open and edge == @points.size - 1, max_samples))
     if knots.size > max_samples { fail :too_many_samples(max_samples) }
   }

@@ -32,6 +32,7 @@ pub type OutlineError =
   | not_proved_to_converge
   | not_proved_to_join
   | no_such_point(Int)
+  | no_such_portion(Int, Int)
   | not_finite(Int)
   | too_fine
   | too_many_samples(Int)
@@ -43,6 +44,7 @@ pub OutlineError is Shown {
       :not_proved_to_converge => "the rule isn't proved to converge, within max_rows"
       :not_proved_to_join => "the rule isn't proved to join ends and corners, within max_rows"
       :no_such_point(point) => "the chain has no point {point}"
+      :no_such_portion(from, to) => "the chain has no portion from {from} to {to}"
       :not_finite(point) => "point {point} has a measured coordinate that's infinite or NaN"
       :too_fine => "the tolerance is too fine for the precision of the values or positions"
       :too_many_samples(limit) => "there would be more samples than max_samples, which is {limit}"

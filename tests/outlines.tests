@@ -52,6 +52,7 @@ test "one tight bend takes samples only where it is" {
     (500.0, vec2(500.0, 200.0 / 3.0)),
   ])
   expect spike().outline().all(max_samples: 1000) fails :too_many_samples(1000)
+  expect spike().outline().portion(0, 100, max_samples: 1000) == samples[..100]
 }
 
 test "numbers that overshoot keep their timing" {
@@ -61,9 +62,60 @@ test "numbers that overshoot keep their timing" {
   expect_readings(drawing, samples, [(1.25, 102.992), (1.5, 100.563), (1.75, 98.105)])
 }
 
+fn cornered(take points: List<Point>) -> Drawing<Point> {
+  Drawing { ..closed(points, Rule.cubic(), 0.01), corners: [0, 2] }
+}
+
 test "a square with two corners" {
-  drawing = Drawing { ..closed(square, Rule.cubic(), 0.01), corners: [0, 2] }
+  drawing = cornered(square)
   expect_readings(drawing, drawing.checked(), [(1.0, vec2(20.0 / 3.0, 4.0 / 3.0))])
+}
+
+test "portions put end to end are the whole outline" {
+  outline = cornered(square).outline()
+  ranges = [(0, 1), (1, 1), (1, 3), (3, 4)]
+  expect ranges.flat_map(((from, to)) => outline.portion(from, to)) == outline.all()
+}
+
+test "a point beyond a corner changes nothing, even if it isn't finite" {
+  var moved = copy square
+  moved[3] = vec2(each(-900.0, F64.max_value(), F64.infinity(), F64.nan()), 5.0)
+  expect cornered(moved).outline().portion(0, 2) == cornered(square).outline().portion(0, 2)
+}
+
+test "a portion that's backward or off the chain is refused" {
+  (from, to) = each((3, 1), (0, 5), (-1, 2), (5, 5), (Int.min_value(), Int.max_value()))
+  expect cornered(square).outline().portion(from, to) fails :no_such_portion(from, to)
+}
+
+test "a portion is refused just when a point that shapes it isn't finite" {
+  (rule, first, last) =
+    each((Rule.chaikin(), 3, 6), (Rule.cubic(), 3, 6), (Rule.four_point(), 2, 7))
+  values = List.filled_by(12, at => F64(at * at % 7))
+  var spoiled = copy values
+  spoiled[5] = each(F64.nan(), -F64.infinity())
+  (outline, clean) = (Outline.open(spoiled, rule, 0.01), Outline.open(values, rule, 0.01))
+  for edge in 0..12 {
+    expect outline.portion(edge, edge).is_empty()
+    if first <= edge <= last {
+      expect outline.portion(edge, edge + 1) fails :not_finite(5)
+    } else {
+      expect outline.portion(edge, edge + 1) == clean.portion(edge, edge + 1)
+    }
+  }
+}
+
+test "a portion from the middle of a million points" {
+  var points = List.filled_by(1_000_000, at => vec2(F64(at), F64(at % 2)))
+  drawing = open(points, Rule.cubic(), 0.01)
+  samples = drawing.outline().portion(500_000, 500_010)
+  expect samples.size <= 320
+  expect_readings(drawing, samples, [(500_002.0, vec2(500_002.0, 1.0 / 3.0))])
+
+  points[0] = vec2(F64.nan(), F64.nan())
+  spoiled = Outline.open(points, Rule.cubic(), 0.01)
+  expect spoiled.portion(500_000, 500_010) == samples
+  expect spoiled.portion(0, 1) fails :not_finite(0)
 }
 
 test "a fractal" {
