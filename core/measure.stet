@@ -40,6 +40,10 @@ Vec4<T: Float + Measurable> is Measurable {
 // The measured parts of a chain's points, and how far off they may be.
 pub data Gauge { parts: List<Point>, is_f32: Bool, tolerance: F64 }
 
+pub fn Gauge.new<T, Part: Measurable>(points: [T], part: fn(T) -> Part, tolerance: F64) -> Gauge {
+  Gauge { parts: points.map(point => part(point).coordinates()), is_f32: Part.is_f32, tolerance }
+}
+
 // Returns the way from one of the chain's points to a part, in tolerances. Seen like this, a chain
 // loses no digits for being far from zero, and its squares don't overflow or vanish.
 pub fn Gauge.seen_from(self, point: Int, part: Point) -> Point {

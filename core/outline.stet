@@ -22,8 +22,7 @@ pub fn Outline.open<T: Measurable>(
   corners: [Int] = [],
   max_rows: Size = 4096,
 ) -> Outline<T> fails OutlineError {
-  gauge = Gauge { parts: points.map(point => point.coordinates()), is_f32: T.is_f32, tolerance }
-  Outline.of_shape(:open, points, gauge, rule, corners, max_rows)
+  Outline.open_by(points, point => point, rule, tolerance, corners, max_rows)
 }
 
 // Outlines a loop, in which the last point is followed by the first.
@@ -34,7 +33,33 @@ pub fn Outline.closed<T: Measurable>(
   corners: [Int] = [],
   max_rows: Size = 4096,
 ) -> Outline<T> fails OutlineError {
-  gauge = Gauge { parts: points.map(point => point.coordinates()), is_f32: T.is_f32, tolerance }
+  Outline.closed_by(points, point => point, rule, tolerance, corners, max_rows)
+}
+
+// Outlines a chain of any values, given the number or vector to measure in each. The samples hold
+// whole values, at the positions that a chain of those parts alone would give.
+pub fn Outline.open_by<T: Blendable, Part: Measurable>(
+  take points: List<T>,
+  part: fn(T) -> Part,
+  rule: Rule,
+  tolerance: F64,
+  corners: [Int] = [],
+  max_rows: Size = 4096,
+) -> Outline<T> fails OutlineError {
+  gauge = Gauge(points, part, tolerance)
+  Outline.of_shape(:open, points, gauge, rule, corners, max_rows)
+}
+
+// The same, for a loop.
+pub fn Outline.closed_by<T: Blendable, Part: Measurable>(
+  take points: List<T>,
+  part: fn(T) -> Part,
+  rule: Rule,
+  tolerance: F64,
+  corners: [Int] = [],
+  max_rows: Size = 4096,
+) -> Outline<T> fails OutlineError {
+  gauge = Gauge(points, part, tolerance)
   Outline.of_shape(:closed, points, gauge, rule, corners, max_rows)
 }
 

@@ -1,7 +1,9 @@
 // Outlines whose readings were worked out beforehand.
 
-import subdivide { Measurable, Outline, Rule, Sample }
-import vectors { Vec2, vec2 }
+import colors
+import subdivide { Blendable, Measurable, Outline, Rule, Sample }
+import vectors { Vec2, vec2, vec3 }
+import extra/space { Pose, Quat }
 import ./drawings { Drawing }
 
 type Point = Vec2<F64>
@@ -32,6 +34,36 @@ test "a square under Chaikin's rule" {
     (0.5, vec2(4.0, 0.0)),
     (3.75, vec2(0.25, 2.25)),
   ])
+}
+
+fn positions<T: Blendable>(samples: [Sample<T>]) -> List<F64> { samples.map(it => it.position) }
+
+test "poses are sampled where their places would be, and keep their headings" {
+  poses = List.filled_by(4, at => Pose {
+    turn: Quat.from_rotation_vector(vec3(0.0, 0.0, (90.0 * F64(at)).to_radians())),
+    at: vec3(square[at].x, square[at].y, 0.0),
+  })
+
+  samples = Outline.closed_by(poses, pose => pose.at, Rule.chaikin(), 0.01).all()
+  expect positions(samples) == positions(Outline.closed(square, Rule.chaikin(), 0.01).all())
+
+  drawing = Drawing { points: poses, is_closed: true, rule: Rule.chaikin(), tolerance: 0.01 }
+  expect samples.all(sample => drawing.has_refined_point(sample))
+}
+
+test "a part is measured in the originals alone, and with its own precision" {
+  tints = [colors.rgb(0, 9, 0), colors.rgb(255, 0, 0), colors.rgb(40, 0, 200)].list()
+  samples = Outline.open_by(tints, tint => F64(tint.red()), Rule.cubic(), 0.01).all()
+  expect positions(samples)
+    == positions(Outline<F64>.open([0.0, 255.0, 40.0], Rule.cubic(), 0.01).all())
+  expect Outline.open_by(tints, tint => F32(tint.red()), Rule.cubic(), 1e-6).all() fails :too_fine
+}
+
+test "a coordinate that isn't measured needn't be finite" {
+  points = square.map(point => vec2(point.x, F64.nan()))
+  samples = Outline.closed_by(points, point => point.x, Rule.cubic(), 0.01).all()
+  expect samples.map(it => it.value.x)
+    == Outline.closed(square.map(point => point.x), Rule.cubic(), 0.01).all().map(it => it.value)
 }
 
 fn spike() -> Drawing<Point> {
