@@ -2,7 +2,7 @@
 // lines. They're only chosen and refined when they're asked for.
 
 import ./blend { Blendable }
-import ./curve { Sample, blended, original, position_of }
+import ./curve { Sample, blended, original }
 import ./layout { Layout, Shape }
 import ./margins { Margins }
 import ./measure { Gauge, Measurable }
@@ -120,7 +120,7 @@ fn Outline.refine(self, knot: Knot) -> Sample<T>? {
   Knot { edge, passes, place, point } = knot
   if passes == 0 { return original(@points, edge) }
 
-  position = position_of(place, @planner.per_edge(passes))
+  position = @planner.position(knot)
   if not (F64(edge) <= position < F64(edge + 1)) { return none }
 
   gauge = @planner.gauge

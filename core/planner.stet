@@ -7,6 +7,7 @@
 // An edge's first knot depends only on the points that shape the curve right there. So neighboring
 // edges agree on it without either one being planned, which is why a portion matches the whole.
 
+import ./curve { position_of }
 import ./layout { Layout }
 import ./margins { Distance, Line, Margins, setting }
 import ./measure { Gauge }
@@ -15,13 +16,14 @@ import ./stencil { Span }
 
 // Distances are in tolerances (see `Gauge.seen_from`), and these share one out. The first is for
 // the chords as they're planned, the second for rounding a sample's value, and the third for
-// rounding its position. What's left covers the rounding of the margins themselves.
+// rounding its position, which counts for the chords on both sides of it. What's left covers the
+// rounding of the margins themselves.
 const chord_share = 0.8125
 pub const value_share = 0.125
-const position_share = 0.03125
+const position_share = 0.03
 
-// How near a knot has to be to the finished curve. A chord's check takes in its knots, so this only
-// has to leave room for a short enough chord to pass.
+// How near a knot is taken to the finished curve, if there are passes enough. A chord's check takes
+// in its knots, so this only has to leave room for a short enough chord to pass.
 const knot_share = 0.125
 
 // How many times a stretch may be halved, to narrow its margin, before its chord is given up on.
@@ -85,7 +87,9 @@ pub fn Planner.new(
   Planner { gauge, layout, mask, margins, ticks }
 }
 
-pub fn Planner.per_edge(self, passes: Size) -> Int { @mask.arity.pow(passes) }
+pub fn Planner.position(self, knot: Knot) -> F64 {
+  position_of(knot.place, @mask.arity.pow(knot.passes))
+}
 
 // Returns the knots from an original point up to the next, or just the last point of an open chain.
 pub fn Planner.knots(self, edge: Int, is_last: Bool, limit: Size) -> List<Knot> fails OutlineError {
@@ -142,7 +146,7 @@ fn Planner.part_at(self, point: Int) -> Point fails OutlineError {
 }
 
 // Refines a patch that reaches from a node to its point, until that point will do as a knot.
-fn Planner.settle(self, take near: Patch, edge: Int, noise: F64) -> End fails OutlineError {
+fn Planner.settle(self, take near: Patch, edge: Int, noise: F64) -> End {
   var patch = near
   loop {
     Stretch { passes, from: node, .. } = patch.stretch
@@ -151,12 +155,11 @@ fn Planner.settle(self, take near: Patch, edge: Int, noise: F64) -> End fails Ou
     slope = (patch.points[steps] - patch.points[0]) / F64(max(2 * steps, 1))
     approach = point - slope.scale(F64(place - node))
     Distance { polygon, margin } = @margins.distance(patch, Line { start: approach, slope })
-    if polygon + margin <= knot_share {
+    if polygon + margin <= knot_share or @is_deepest(patch) {
       knot = Knot { edge, passes, place, point }
       return End { knot, node, approach, error: polygon + margin + noise_after(passes, noise) }
     }
 
-    if @is_deepest(patch) { fail :too_fine }
     patch = patch.refined(@mask, @mask.arity * node, @mask.arity * node + @mask.parity())
   }
 }
@@ -200,7 +203,8 @@ fn Planner.fits(self, patch: Patch, chord: Chord, looks: Int) -> Bool {
 // The same, from its last node on. The two lines meet at the knot, so they're furthest at the node.
 fn Planner.covers_approach(self, chord: Chord) -> Bool {
   End { knot, node, approach, error } = chord.end
-  (@line(chord, knot.passes, node).start - approach).length() + error <= chord_share
+  node == knot.place
+    or (@line(chord, knot.passes, node).start - approach).length() + error <= chord_share
 }
 
 // The chord, as it's seen from a place after so many passes.
@@ -220,13 +224,19 @@ fn Planner.slope(self, chord: Chord) -> Point {
 
 // How far a reading of the chord may be moved by rounding its knots' positions to floats.
 fn Planner.position_error(self, chord: Chord) -> F64 {
-  if @has_exact_position(chord.start) and @has_exact_position(chord.end.knot) { return 0.0 }
-  2.0 * F64.epsilon() * F64(@tick(chord.end.knot)) * @slope(chord).length()
+  max(@ticks_off(chord.start), @ticks_off(chord.end.knot)) * @slope(chord).length()
 }
 
-fn Planner.has_exact_position(self, knot: Knot) -> Bool {
-  is_binary = (@mask.arity & (@mask.arity - 1)) == 0
-  (knot.passes == 0 or is_binary) and knot.place <= 1 << 53
+// How far a knot's position is from its place. A float can't hold every Int, so what each one loses
+// is added back.
+fn Planner.ticks_off(self, knot: Knot) -> F64 {
+  (position, places) = (@position(knot), 2 * @mask.arity.pow(knot.passes))
+  off = position.mul_add(F64(places), -F64(knot.place)) + position * lost(places) - lost(knot.place)
+  off.abs() * F64(@ticks[knot.passes])
+}
+
+fn lost(number: Int) -> F64 {
+  F64(number - (F64(number).to_int() else panic("it's under 2^62")))
 }
 
 fn Planner.tick(self, knot: Knot) -> Int { knot.place * @ticks[knot.passes] }

@@ -1,0 +1,164 @@
+// What's promised of outlines, on generated rules and chains and at the limits of floats.
+
+import random { Rng }
+import subdivide { Outline, Rule, Sample }
+import vectors { Vec2, vec2 }
+import ./drawings { Drawing }
+import ./joining { convergent_rule }
+import ./samples { Known }
+
+type Point = Vec2<F64>
+
+// Some chains are straight and even, so that nothing hides what the rule itself does to a line.
+fn drawing_of(take rule: Rule, edit rng: Rng, tolerance: F64) -> Drawing<Point> {
+  (count, is_straight) = (rng.between(1, 8), rng.chance(0.2))
+  points = List.filled_by(count, at => {
+    if is_straight { vec2(F64(at), 1.0) } else { vec2(rng.float(), rng.float()) * 4.0 }
+  })
+
+  joins = rule.examine().joining() == :joins
+  corners = List.filled_by(count, at => at).filter(_ => joins and rng.chance(0.2))
+  Drawing { points, is_closed: not joins or rng.chance(0.5), rule, tolerance, corners }
+}
+
+test "an outline under a well-known rule is all that it should be" (known: Known, seed: u64) {
+  var rng = random.new(seed)
+  tolerance = 0.1.pow(5.0 * rng.float() - 1.0)
+  _ = drawing_of(known.rule(), edit rng, tolerance).checked(seed)
+}
+
+// Returns false if the rule is too rough to outline in a few thousand samples, or in floats at all.
+fn checks_lopsided(seed: u64) -> Bool {
+  var rng = random.new(seed)
+  (rule, tolerance) = (convergent_rule(edit rng), 0.1.pow(2.0 * rng.float() - 0.5))
+  drawing = drawing_of(rule, edit rng, tolerance)
+  _ = drawing.outline().all(max_samples: 3000) catch :too_fine | :too_many_samples(_) {
+    return false
+  }
+
+  _ = drawing.checked(seed)
+  true
+}
+
+test "so is one under a lopsided rule, or else it's refused" (seed: u64) {
+  _ = checks_lopsided(seed)
+}
+
+test "of two hundred lopsided rules, most are outlined" {
+  expect List.filled_by(200, seed => checks_lopsided(u64(seed))).count(it => it) >= 165
+}
+
+fn small_drawing(edit rng: Rng) -> Drawing<Point> {
+  texts = Known.all.map(known => known.text)
+    + ["0 1 0 0; -1/4 3/4 3/4 -1/4", "0 1 0; -2/5 1 2/5", "2/5 1 -2/5; 0 1 0", "7/8 1/8; 3/8 5/8"]
+  drawing_of(Rule.parse(texts[rng.below(texts.size)]), edit rng, 0.25)
+}
+
+test "a portion is a slice of the whole, and fits a limit just when it's no longer" (seed: u64) {
+  var rng = random.new(seed)
+  drawing = small_drawing(edit rng)
+  from = rng.between(0, drawing.points.size)
+  to = rng.between(from, drawing.points.size)
+  outline = drawing.outline()
+  slice = outline.all().filter(sample => F64(from) <= sample.position < F64(to))
+  expect outline.portion(from, to, max_samples: slice.size) == slice
+  if slice.size > 0 {
+    expect outline.portion(from, to, max_samples: slice.size - 1) fails :too_many_samples(_)
+  }
+}
+
+test "moving the points on one side of two corners changes nothing on the other" (seed: u64) {
+  var rng = random.new(seed), drawing = small_drawing(edit rng)
+  count = drawing.points.size
+  from = rng.below(count)
+  to = rng.between(from, count - 1)
+  drawing.corners.extend([from, to])
+  far = [-900.0, 1e300, F64.nan()][rng.below(3)]
+
+  var outside = copy drawing, inside = copy drawing
+  for at in 0..count {
+    if at < from or at > to { outside.points[at] = vec2(far, 5.0) }
+    if from < at < to { inside.points[at] = vec2(far, 5.0) }
+  }
+
+  (before, after) = (drawing.outline(), inside.outline())
+  expect outside.outline().portion(from, to) == before.portion(from, to)
+  expect after.portion(0, from) == before.portion(0, from)
+  expect after.portion(to, count) == before.portion(to, count)
+}
+
+test "a chain of any size is outlined alike, at a tolerance to match" (seed: u64) {
+  var rng = random.new(seed)
+  (drawing, scale) = (small_drawing(edit rng), 1.0.ldexp(each(-1000, 1018)))
+  scaled = Drawing {
+    ..drawing,
+    points: drawing.points.map(point => point * scale),
+    tolerance: drawing.tolerance * scale,
+  }
+
+  expect scaled.checked(seed).map(it => it.position)
+    == drawing.outline().all().map(it => it.position)
+}
+
+test "F32s are within a tolerance of a few of their steps, or else refused" (
+  known: Known,
+  seed: u64,
+) {
+  var rng = random.new(seed)
+  Drawing { points, is_closed, rule, corners, .. } = drawing_of(known.rule(), edit rng, 1.0)
+  far = points.map(point => (point * 10.0 + vec2(1e6, 1e6)).to_f32())
+  drawing = Drawing { points: far, is_closed, rule, tolerance: 0.5 + rng.float(), corners }
+  _ = drawing.checked(seed)
+  expect Drawing { ..drawing, is_closed: true, tolerance: 0.4 * rng.float() + 0.01 }.outline()
+    .all() fails :too_fine
+}
+
+test "a curve that overshoots the largest float is refused" {
+  most = F32.max_value()
+  expect Outline<F32>.open([0.0, most, most, 0.0], Rule.four_point(), 1e36).all() fails :too_fine
+}
+
+test "a straight, even chain needs no more samples than it has points" {
+  (rule, tolerance) = (each(Known.all).rule(), each(1.0, 1e-9))
+  line = List.filled_by(12, at => vec2(F64(at), 3.0))
+  expect Outline.open(line, rule, tolerance, corners: [4, 5]).all().size == line.size
+}
+
+test "a rule that slides its curve along needs few samples for that" {
+  line = List.filled_by(60, at => F64(at))
+  expect Outline.open(line, Rule.parse("7/8 1/8; 3/8 5/8"), 1e-6).portion(20, 40).size == 20
+}
+
+test "a rule that's slow to settle is outlined as finely as the passes allow" {
+  rule = Rule.parse(each("19/20 1/20; 17/20 3/20", "1 0; 1/10 9/10"))
+  _ = Drawing<F64> { points: [0.0, 1.0, 0.0], is_closed: false, rule, tolerance: 0.02 }.checked()
+}
+
+test "a tolerance is too fine if no curve has passes enough for it" {
+  (half, whole) = (1 << 61, 1 << 62)
+  text = each("1 0; 1/1000 999/1000", "0 1 0; -{half - 1}/{whole} 1 {half - 1}/{whole}")
+  expect Outline<F64>.open([0.0, 1.0, 1.0, 0.0], Rule.parse(text), 0.1).all() fails :too_fine
+}
+
+test "a tolerance that does at the start of a chain may be too fine for the positions further on" {
+  sawtooth = List.filled_by(100_000, at => F64(at % 100) + 1e-8 * F64(at % 2))
+  outline = Outline.open(sawtooth, Known.ternary_between.rule(), 1e-10)
+  expect outline.portion(50, 51).size > 1 and outline.portion(99_050, 99_051) fails :too_fine
+}
+
+test "a corner that isn't a point is refused" {
+  corner = each(-1, 2)
+  expect Outline<F64>.open([0.0, 1.0], Rule.cubic(), 1.0, [corner]) fails :no_such_point(corner)
+}
+
+test "the caller's limit bounds the search for both verdicts" {
+  values: List<F64> = [0.0, 1.0, 0.0]
+  fractal = Rule.parse("0 1 0 0; -1/4 3/4 3/4 -1/4")
+  expect Outline.closed(values, fractal, 0.1, max_rows: 2) fails :not_proved_to_converge
+  expect Outline.closed(values, fractal, 0.1, max_rows: 4).all()
+    == Outline.closed(values, fractal, 0.1).all()
+
+  rule = Rule.parse("0 0 3/4 1/4; 1/4 0 -1/8 7/8; 1/8 3/8 0 1/2; 1/4 -1/8 0 7/8")
+  expect Outline.open(values, rule, 1.0) fails :not_proved_to_join
+  expect Outline.open(values, rule, 1.0, max_rows: 16_384).all().size >= 3
+}
