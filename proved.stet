@@ -4,8 +4,9 @@ import vectors { Vec2 }
 import ./core/criterion { narrows_within }
 import ./core/curve { are_alike }
 import ./core/joining { Side }
+import ./core/outline { count_before, planned_splits, point_count }
 import ./core/smoothness { is_full_search, is_proof }
-import ./subdivide { Curve, Rule }
+import ./subdivide { Curve, Outline, Rule }
 
 type Point = Vec2<F64>
 
@@ -204,4 +205,37 @@ pub fn default_search_is_4096_rows(rule: Rule) -> ProofOnly<Bool> {
   by_default = rule.examine()
   by_name = rule.examine(max_rows: 4096)
   proof_only(identical(by_default, by_name))
+}
+
+// If the whole outline can be made then so can any portion, and it's the same to the last bit as
+// the run of samples whose positions are in it.
+pub fn outline_portion_is_a_slice(
+  outline: Outline<Point>,
+  from: Int,
+  to: Int,
+  limit: Size,
+) -> ProofOnly<Bool> {
+  require 0 <= from <= to
+
+  claim result
+
+  whole = outline.all(limit) catch _ { return proof_only(true) }
+  proof if to <= point_count(outline) { planned_splits(outline, 0, from, to, limit) }
+  proof if to <= point_count(outline) {
+    planned_splits(outline, 0, to, point_count(outline), limit)
+  }
+
+  portion = outline.portion(from, to, limit) catch _ {
+    return proof_only(to > point_count(outline))
+  }
+
+  spec start = count_before(outline, from, limit)
+  proof_only(
+    start + portion.size <= whole.size
+      and identical(portion, whole[start..start + portion.size])
+      and every at,
+    sample in whole {
+      (start <= at < start + portion.size) == (F64(from) <= sample.position < F64(to))
+    },
+  )
 }

@@ -95,14 +95,43 @@ pub fn Outline.all(self, max_samples: Size = 1_000_000) -> List<Sample<T>> fails
 // are more than `max_samples`. Only the points near those are looked at.
 pub fn Outline.portion(self, from: Int, to: Int, max_samples: Size = 1_000_000) -> List<Sample<T>>
     fails OutlineError {
+  claim succeeds
+    == (0 <= from <= to <= @points.size
+      and @has_plan(from, to, max_samples)
+      and @can_refine(@planned(from, to, max_samples)))
+  claim if succeeds { @are_refined(@planned(from, to, max_samples), result) }
+
   if not (0 <= from <= to <= @points.size) { fail :no_such_portion(from, to) }
 
   // Choosing is cheaper than refining, so it's all done first, and a refusal comes sooner.
+  @refine_all(@plan(from, to, max_samples))
+}
+
+fn Outline.plan(self, from: Int, to: Int, limit: Size) -> List<Knot> fails OutlineError {
+  require 0 <= from <= to <= @points.size
+
+  claim succeeds == @has_plan(from, to, limit)
+  claim if succeeds { identical(result, @planned(from, to, limit)) }
+
   var knots = List<Knot>()
   for edge in from..to {
-    knots.append(@planner.knots(edge, @shape == :open and edge == @points.size - 1, max_samples))
-    if knots.size > max_samples { fail :too_many_samples(max_samples) }
+    invariant identical(knots, @planned(from, edge, limit)) and @has_plan(from, edge, limit)
+
+    knots.append(@knots(edge, limit))
+    proof planned_splits(self, from, edge + 1, to, limit)
+    if knots.size > limit { fail :too_many_samples(limit) }
   }
+
+  knots
+}
+
+fn Outline.knots(self, edge: Int, limit: Size) -> List<Knot> fails OutlineError {
+  @planner.knots(edge, @shape == :open and edge == @points.size - 1, limit)
+}
+
+fn Outline.refine_all(self, knots: [Knot]) -> List<Sample<T>> fails OutlineError {
+  claim succeeds == @can_refine(knots)
+  claim if succeeds { @are_refined(knots, result) }
 
   var samples = List<Sample<T>>()
   for knot in knots {
@@ -117,6 +146,8 @@ pub fn Outline.portion(self, from: Int, to: Int, max_samples: Size = 1_000_000) 
 // Refines a knot just as a curve would. Returns none if rounding takes its position off its edge,
 // or its measured part further from the plan than the tolerance has room for.
 fn Outline.refine(self, knot: Knot) -> Sample<T>? {
+  claim if result is some(sample) { F64(knot.edge) <= sample.position < F64(knot.edge + 1) }
+
   Knot { edge, passes, place, point } = knot
   if passes == 0 { return original(@points, edge) }
 
@@ -128,4 +159,60 @@ fn Outline.refine(self, knot: Knot) -> Sample<T>? {
   part = gauge.rounded((try blended(gauge.parts, traced, position)).value)
   if not ((gauge.seen_from(edge, part) - point).length() <= value_share) { return none }
   blended(@points, traced, position)
+}
+
+pub spec fn point_count<T: Blendable>(outline: Outline<T>) -> Int { outline.points.size }
+
+// How many samples come before an original point.
+pub spec fn count_before<T: Blendable>(outline: Outline<T>, point: Int, limit: Size) -> Int {
+  outline.planned(0, point, limit).size
+}
+
+// The knots of these edges, one edge after another.
+spec fn Outline.planned(self, from: Int, to: Int, limit: Size) -> [Knot] {
+  claim every knot in result { from <= knot.edge < to }
+
+  if not (0 <= from < to <= @points.size) { return [] }
+  @planned(from, to - 1, limit) + (@knots_if_any(to - 1, limit) else [])
+}
+
+// A proof reads this as none if the call doesn't return.
+fn Outline.knots_if_any(self, edge: Int, limit: Size) -> List<Knot>? {
+  @knots(edge, limit) catch _ { none }
+}
+
+spec fn Outline.has_plan(self, from: Int, to: Int, limit: Size) -> Bool {
+  (every edge in from..to { @knots_if_any(edge, limit) is not none })
+    and @planned(from, to, limit).size <= limit
+}
+
+spec fn Outline.can_refine(self, knots: [Knot]) -> Bool {
+  (every knot in knots { @refine(knot) is not none }) and every at in 1..knots.size {
+    @refine(knots[at - 1]) is some(before)
+      and @refine(knots[at]) is some(after)
+      and before.position < after.position
+  }
+}
+
+spec fn Outline.are_refined(self, knots: [Knot], samples: [Sample<T>]) -> Bool {
+  samples.size == knots.size and every at, sample in samples {
+    @refine(knots[at]) is some(found) and identical(sample, found)
+  }
+}
+
+pub proof fn planned_splits<T: Blendable>(
+  outline: Outline<T>,
+  from: Int,
+  middle: Int,
+  to: Int,
+  limit: Size,
+) {
+  require 0 <= from <= middle <= to <= outline.points.size
+
+  claim identical(
+    outline.planned(from, to, limit),
+    outline.planned(from, middle, limit) + outline.planned(middle, to, limit),
+  )
+
+  if middle < to { planned_splits(outline, from, middle, to - 1, limit) }
 }

@@ -93,6 +93,10 @@ pub fn Planner.position(self, knot: Knot) -> F64 {
 
 // Returns the knots from an original point up to the next, or just the last point of an open chain.
 pub fn Planner.knots(self, edge: Int, is_last: Bool, limit: Size) -> List<Knot> fails OutlineError {
+  claim if succeeds {
+    result.size > 0 and every knot in result { knot.edge == edge }
+  }
+
   span = @layout.span_of(edge)
   if is_last { return [@first_knot(edge, span).knot] }
 
@@ -147,6 +151,8 @@ fn Planner.part_at(self, point: Int) -> Point fails OutlineError {
 
 // Refines a patch that reaches from a node to its point, until that point will do as a knot.
 fn Planner.settle(self, take near: Patch, edge: Int, noise: F64) -> End {
+  claim result.knot.edge == edge
+
   var patch = near
   loop {
     Stretch { passes, from: node, .. } = patch.stretch
@@ -165,8 +171,12 @@ fn Planner.settle(self, take near: Patch, edge: Int, noise: F64) -> End {
 }
 
 // Adds the knots that are needed between the chord's own, which are at the two ends of the patch.
+// allow(may-not-terminate): each call halves the stretch, and it stops at the deepest pass.
 fn Planner.cut(self, patch: Patch, chord: Chord, limit: Size, edit knots: List<Knot>)
     fails OutlineError {
+  claim knots.size >= (old knots).size and identical(knots[..(old knots).size], old knots)
+  claim every knot in knots[(old knots).size..] { knot.edge == chord.start.edge }
+
   if @covers_approach(chord) and @fits(patch, chord, closer_looks) {
     if not (@position_error(chord) <= position_share) { fail :too_fine }
     return
@@ -187,6 +197,7 @@ fn Planner.cut(self, patch: Patch, chord: Chord, limit: Size, edit knots: List<K
 }
 
 // The chord is close enough to the finished curve, all along the patch's stretch.
+// allow(may-not-terminate): each call halves the stretch, and it stops at the deepest pass.
 fn Planner.fits(self, patch: Patch, chord: Chord, looks: Int) -> Bool {
   Stretch { passes, from, .. } = patch.stretch
   Distance { polygon, margin } = @margins.distance(patch, @line(chord, passes, from))
