@@ -239,3 +239,100 @@ pub fn outline_portion_is_a_slice(
     },
   )
 }
+
+// An outline keeps to the caller's limit, its positions rise, and each edge has a sample.
+pub fn outline_covers_every_edge(
+  outline: Outline<Point>,
+  edge: Int,
+  limit: Size,
+) -> ProofOnly<Bool> {
+  require edge >= 0
+
+  claim result
+
+  whole = outline.all(limit) catch _ { return proof_only(true) }
+  proof if edge < point_count(outline) {
+    planned_splits(outline, 0, edge + 1, point_count(outline), limit)
+  }
+
+  spec first = count_before(outline, edge, limit)
+  proof_only(
+    whole.size <= limit
+      and (every at in 1..whole.size { whole[at - 1].position < whole[at].position })
+      and if edge < point_count(outline) {
+        first < whole.size and F64(edge) <= whole[first].position < F64(edge + 1)
+      }
+  )
+}
+
+// Each end and marked corner is in an outline as it went in, and lists only itself.
+pub fn outline_corners_stay(
+  points: [Point],
+  is_closed: Bool,
+  rule: Rule,
+  tolerance: F64,
+  corners: [Int],
+  max_rows: Size,
+  limit: Size,
+  point: Int,
+) -> ProofOnly<Bool> {
+  require 0 <= point < points.size
+  require corners.has(point) or (not is_closed and (point == 0 or point == points.size - 1))
+
+  claim result
+
+  outline = outline_of(points, is_closed, rule, tolerance, corners, max_rows) catch _ {
+    return proof_only(true)
+  }
+
+  whole = outline.all(limit) catch _ { return proof_only(true) }
+  spec at = count_before(outline, point, limit)
+  proof_only(
+    at < whole.size
+      and identical(whole[at].value, points[point])
+      and whole[at].position == F64(point)
+      and whole[at].influences is [only]
+      and only.point == point
+  )
+}
+
+// An outline is made just when the tolerance, the corners and the rule's verdicts allow it.
+pub fn outlines_need_their_verdicts(
+  points: [Point],
+  is_closed: Bool,
+  rule: Rule,
+  tolerance: F64,
+  corners: [Int],
+  max_rows: Size,
+) -> ProofOnly<Bool> {
+  claim result
+
+  found = rule.examine(max_rows)
+  has_corners = corners.size > 0 or (not is_closed and points.size > 0)
+  is_allowed = tolerance.is_finite()
+    and tolerance > 0.0
+    and corners.all(corner => 0 <= corner < points.size)
+    and found.convergence() == :converges
+    and (found.joining() == :joins or not has_corners)
+
+  _ = outline_of(points, is_closed, rule, tolerance, corners, max_rows) catch _ {
+    return proof_only(not is_allowed)
+  }
+
+  proof_only(is_allowed)
+}
+
+fn outline_of(
+  points: [Point],
+  is_closed: Bool,
+  rule: Rule,
+  tolerance: F64,
+  corners: [Int],
+  max_rows: Size,
+) -> Outline<Point> {
+  if is_closed {
+    Outline.closed(copy points, rule, tolerance, corners, max_rows)
+  } else {
+    Outline.open(copy points, rule, tolerance, corners, max_rows)
+  }
+}

@@ -75,6 +75,10 @@ pub fn Layout.new(
     result.has_corner_at(0, 0) and result.has_corner_at(point_count - 1, result.size - 1)
   }
 
+  claim if succeeds {
+    result.has_corners() == (marked.size > 0 or (shape == :open and point_count > 0))
+  }
+
   for point in marked {
     if not (0 <= point < point_count) { fail :no_such_point(point) }
   }
@@ -150,6 +154,8 @@ pub fn Layout.has_corners(self) -> Bool { not @corners.is_empty() }
 
 // Returns the span that holds the edge from an original point to the next.
 pub fn Layout.span_of(self, edge: Int) -> Span? {
+  claim if @is_fixed(edge) { result is some(span) and span.from == edge }
+
   @span_after(@corners.partition_point(corner => corner.point <= edge))
 }
 

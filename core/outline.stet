@@ -88,6 +88,15 @@ fn Outline.of_shape(
 
 // Returns every sample, unless there are more than `max_samples`.
 pub fn Outline.all(self, max_samples: Size = 1_000_000) -> List<Sample<T>> fails OutlineError {
+  claim every point in 0..@points.size {
+    if succeeds and @planner.layout.is_fixed(point) {
+      at = count_before(self, point, max_samples)
+      at < result.size and identical(result[at], original(@points, point))
+    }
+  } by {
+    corner_is_planned(self, point, max_samples)
+  }
+
   @portion(0, @points.size, max_samples)
 }
 
@@ -215,4 +224,18 @@ pub proof fn planned_splits<T: Blendable>(
   )
 
   if middle < to { planned_splits(outline, from, middle, to - 1, limit) }
+}
+
+proof fn corner_is_planned<T: Blendable>(outline: Outline<T>, point: Int, limit: Size) {
+  require 0 <= point < outline.points.size
+
+  spec knots = outline.planned(0, outline.points.size, limit)
+  spec at = count_before(outline, point, limit)
+
+  claim if outline.knots_if_any(point, limit) is not none
+      and outline.planner.layout.is_fixed(point) {
+    at < knots.size and knots[at].edge == point and knots[at].passes == 0
+  }
+
+  planned_splits(outline, 0, point + 1, outline.points.size, limit)
 }

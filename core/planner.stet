@@ -97,6 +97,8 @@ pub fn Planner.knots(self, edge: Int, is_last: Bool, limit: Size) -> List<Knot> 
     result.size > 0 and every knot in result { knot.edge == edge }
   }
 
+  claim if succeeds and @layout.is_fixed(edge) { result[0].passes == 0 }
+
   span = @layout.span_of(edge)
   if is_last { return [@first_knot(edge, span).knot] }
 
