@@ -4,7 +4,7 @@ import vectors { Vec2 }
 import ./core/criterion { narrows_within }
 import ./core/curve { are_alike }
 import ./core/joining { Side }
-import ./core/outline { count_before, planned_splits, point_count }
+import ./core/outline { count_before, is_corner, planned_splits, point_count }
 import ./core/smoothness { is_full_search, is_proof }
 import ./subdivide { Curve, Outline, Rule }
 
@@ -296,6 +296,44 @@ pub fn outline_corners_stay(
   )
 }
 
+// Any two ends or corners cut a chain in two: what's between them, and the rest. A sample of an
+// outline is made only from the originals of its own part.
+pub fn outline_corners_stop_influence(
+  points: [Point],
+  is_closed: Bool,
+  rule: Rule,
+  tolerance: F64,
+  corners: [Int],
+  max_rows: Size,
+  limit: Size,
+  from: Int,
+  to: Int,
+) -> ProofOnly<Bool> {
+  require 0 <= from < to < points.size
+  require corners.has(from) or (not is_closed and from == 0)
+  require corners.has(to) or (not is_closed and to == points.size - 1)
+
+  claim result
+
+  outline = outline_of(points, is_closed, rule, tolerance, corners, max_rows) catch _ {
+    return proof_only(true)
+  }
+
+  prove is_corner(outline, from) and is_corner(outline, to) and to < point_count(outline)
+  whole = outline.all(limit) catch _ { return proof_only(true) }
+  proof_only(
+    every sample in whole {
+      every share in sample.influences {
+        if F64(from) <= sample.position < F64(to) {
+          from <= share.point <= to
+        } else {
+          share.point <= from or share.point >= to
+        }
+      }
+    }
+  )
+}
+
 // An outline is made just when the tolerance, the corners and the rule's verdicts allow it.
 pub fn outlines_need_their_verdicts(
   points: [Point],
@@ -330,6 +368,14 @@ fn outline_of(
   corners: [Int],
   max_rows: Size,
 ) -> Outline<Point> {
+  claim if succeeds {
+    point_count(result) == points.size
+      and (every corner in corners { is_corner(result, corner) })
+      and if not is_closed and points.size > 0 {
+        is_corner(result, 0) and is_corner(result, points.size - 1)
+      }
+  }
+
   if is_closed {
     Outline.closed(copy points, rule, tolerance, corners, max_rows)
   } else {

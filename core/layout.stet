@@ -155,6 +155,17 @@ pub fn Layout.has_corners(self) -> Bool { not @corners.is_empty() }
 // Returns the span that holds the edge from an original point to the next.
 pub fn Layout.span_of(self, edge: Int) -> Span? {
   claim if @is_fixed(edge) { result is some(span) and span.from == edge }
+  claim every corner in @corners {
+    if 0 <= edge < @point_count {
+      result is some(span)
+        and span.from <= edge < span.to
+        and if corner.point <= edge {
+          corner.point <= span.from and span.to <= corner.point + @point_count
+        } else {
+          corner.point - @point_count <= span.from and span.to <= corner.point
+        }
+    }
+  }
 
   @span_after(@corners.partition_point(corner => corner.point <= edge))
 }

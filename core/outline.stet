@@ -12,6 +12,7 @@ import ./rule { Rule }
 import ./stencil { Stencil }
 
 pub type Outline<T: Blendable> { points: List<T>, shape: Shape, stencil: Stencil, planner: Planner }
+  claim @planner.layout.point_count == @points.size
 
 // Outlines a chain of numbers or vectors with two ends, which stay fixed. So does each point whose
 // index is in `corners`. `max_rows` limits the rule's examination, as it does in `Rule.examine`.
@@ -71,6 +72,14 @@ fn Outline.of_shape(
   corners: [Int],
   max_rows: Size,
 ) -> Outline<T> fails OutlineError {
+  claim if succeeds {
+    identical(result.points, old points)
+      and (every corner in corners { is_corner(result, corner) })
+      and if shape == :open and result.points.size > 0 {
+        is_corner(result, 0) and is_corner(result, result.points.size - 1)
+      }
+  }
+
   if not (gauge.tolerance.is_finite() and gauge.tolerance > 0.0) { fail :bad_tolerance }
   layout = Layout(shape, points.size, corners, 1, 0) catch e {
     if e is :no_such_point(point) { fail :no_such_point(point) }
@@ -89,7 +98,7 @@ fn Outline.of_shape(
 // Returns every sample, unless there are more than `max_samples`.
 pub fn Outline.all(self, max_samples: Size = 1_000_000) -> List<Sample<T>> fails OutlineError {
   claim every point in 0..@points.size {
-    if succeeds and @planner.layout.is_fixed(point) {
+    if succeeds and is_corner(self, point) {
       at = count_before(self, point, max_samples)
       at < result.size and identical(result[at], original(@points, point))
     }
@@ -156,6 +165,7 @@ fn Outline.refine_all(self, knots: [Knot]) -> List<Sample<T>> fails OutlineError
 // or its measured part further from the plan than the tolerance has room for.
 fn Outline.refine(self, knot: Knot) -> Sample<T>? {
   claim if result is some(sample) { F64(knot.edge) <= sample.position < F64(knot.edge + 1) }
+  claim if result is some(sample) and 0 <= knot.edge < @points.size { @stops_at_corners(sample) }
 
   Knot { edge, passes, place, point } = knot
   if passes == 0 { return original(@points, edge) }
@@ -171,6 +181,10 @@ fn Outline.refine(self, knot: Knot) -> Sample<T>? {
 }
 
 pub spec fn point_count<T: Blendable>(outline: Outline<T>) -> Int { outline.points.size }
+
+pub spec fn is_corner<T: Blendable>(outline: Outline<T>, point: Int) -> Bool {
+  outline.planner.layout.is_fixed(point)
+}
 
 // How many samples come before an original point.
 pub spec fn count_before<T: Blendable>(outline: Outline<T>, point: Int, limit: Size) -> Int {
@@ -209,6 +223,23 @@ spec fn Outline.are_refined(self, knots: [Knot], samples: [Sample<T>]) -> Bool {
   }
 }
 
+// Between any two corners, the sample lists only points between them. Elsewhere, it lists none.
+spec fn Outline.stops_at_corners(self, sample: Sample<T>) -> Bool {
+  every from in 0..@points.size {
+    every to in from + 1..@points.size {
+      if is_corner(self, from) and is_corner(self, to) {
+        every share in sample.influences {
+          if F64(from) <= sample.position < F64(to) {
+            from <= share.point <= to
+          } else {
+            share.point <= from or share.point >= to
+          }
+        }
+      }
+    }
+  }
+}
+
 pub proof fn planned_splits<T: Blendable>(
   outline: Outline<T>,
   from: Int,
@@ -232,8 +263,7 @@ proof fn corner_is_planned<T: Blendable>(outline: Outline<T>, point: Int, limit:
   spec knots = outline.planned(0, outline.points.size, limit)
   spec at = count_before(outline, point, limit)
 
-  claim if outline.knots_if_any(point, limit) is not none
-      and outline.planner.layout.is_fixed(point) {
+  claim if outline.knots_if_any(point, limit) is not none and is_corner(outline, point) {
     at < knots.size and knots[at].edge == point and knots[at].passes == 0
   }
 
