@@ -1,7 +1,7 @@
 // What's promised of outlines, on generated rules and chains and at the limits of floats.
 
 import random { Rng }
-import subdivide { Outline, Rule, Sample }
+import subdivide { Fraction, Outline, Rule }
 import vectors { Vec2, vec2 }
 import ./drawings { Drawing }
 import ./joining { convergent_rule }
@@ -46,6 +46,23 @@ test "so is one under a lopsided rule, or else it's refused" (seed: u64) {
 
 test "of two hundred lopsided rules, most are outlined" {
   expect List.filled_by(200, seed => checks_lopsided(u64(seed))).count(it => it) >= 165
+}
+
+// Makes Chaikin's curve, with any number of rows.
+fn quadratic(arity: Int) -> Rule {
+  Rule(List.filled_by(arity, row => {
+    (before, after) = ((arity - row) * (arity - row - 1) / 2, row * (row + 1) / 2)
+    [before, arity * arity - before - after, after].map(numerator => Fraction {
+      numerator,
+      denominator: arity * arity,
+    })
+  }))
+}
+
+test "a rule may have many rows, and needs few more samples for it" {
+  (rule, corners) = (quadratic(each(5, 6, 16, 101)), each(List<Int>(), [1, 2].list()))
+  points: List<F64> = [0.0, 8.0, 8.0, 0.0]
+  expect Drawing { points, is_closed: true, rule, tolerance: 0.01, corners }.checked().size <= 100
 }
 
 fn small_drawing(edit rng: Rng) -> Drawing<Point> {
@@ -98,6 +115,12 @@ test "a chain of any size is outlined alike, at a tolerance to match" (seed: u64
 
   expect scaled.checked(seed).map(it => it.position)
     == drawing.outline().all().map(it => it.position)
+}
+
+test "F64s near a trillion are within a hundredth" (known: Known, seed: u64) {
+  var rng = random.new(seed), drawing = drawing_of(known.rule(), edit rng, 0.01)
+  for edit point in drawing.points { point += vec2(1e12, -1e12) }
+  _ = drawing.checked(seed)
 }
 
 test "F32s are within a tolerance of a few of their steps, or else refused" (
