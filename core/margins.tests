@@ -62,3 +62,44 @@ test "the finished curve is within the bound, under a lopsided rule that joins" 
   rule = convergent_rule(edit rng)
   if rule.examine(max_rows: 16).joining() == :joins { expect_bound_holds(rule, edit rng) }
 }
+
+// The furthest that any chain whose gaps are at most 1 is from its polygon, at some points of an
+// edge that are ever nearer to each of its ends. Each gap moves every point beyond it.
+fn worst_stray(rule: Rule, edge: Int) -> F64 {
+  passes = 96 / rule.rows.size
+  (deep, per_edge) = (Curve.open(List.filled(24, 0.0), rule, passes), rule.rows.size.pow(passes))
+  var worst = 0.0
+  for shift in 1..16 {
+    for step in [per_edge >> shift, per_edge - (per_edge >> shift)] {
+      sample = deep.at(deep.index_of(edge) + step)
+      strays = List.filled_by(23, gap => {
+        beyond = sample.influences.filter(share => share.point > gap).sum(share => share.weight)
+        (beyond - (sample.position - F64(gap)).clamp(0.0, 1.0)).abs()
+      })
+
+      worst = max(worst, strays.sum())
+    }
+  }
+
+  worst
+}
+
+test "no chain strays further than the constants say, beside an end or clear of it" (seed: u64) {
+  var rng = random.new(seed)
+  rule = convergent_rule(edit rng)
+  if rule.examine(max_rows: 16).joining() == :joins {
+    margins = margins_of(rule)
+    expect worst_stray(rule, 11) <= margins.stray + 1e-9
+    expect max(worst_stray(rule, 0), worst_stray(rule, 22)) <= margins.corner_stray + 1e-9
+  }
+}
+
+test "a straight line is judged beside a corner by the corner's own constant" {
+  rule = Rule.parse("0 1 0; -2/5 1 2/5")
+  (margins, step) = (margins_of(rule), Stretch { passes: 0, from: 0, to: 2, start: 0, end: none })
+  patch = Patch(Mask(rule), step, 0, place => vec4(F64(place), 0.0, 0.0, 0.0))
+  flat = Line { start: Point.zero(), slope: Point.zero() }
+  expect margins.corner_stray != margins.stray
+  expect margins.distance(patch, flat)
+    == Distance { polygon: 2.0, margin: 2.0 * margins.corner_stray }
+}

@@ -32,3 +32,17 @@ test "no knot takes more passes than a curve can have" {
   expect planner_of([0.0; 3], Rule.chaikin(), [], 1.0).ticks[0] == 1 << 54
   expect planner_of([0.0; 4], Rule.chaikin(), [], 1.0).ticks[0] == 1 << 53
 }
+
+test "a chord has to follow the curve from its last node to its knot" {
+  planner = planner_of([0.0; 3], Rule.chaikin(), [], 1.0)
+  start = Knot { edge: 0, passes: 0, place: 0, point: Point.zero() }
+  knot = Knot { edge: 1, passes: 1, place: 5, point: 5.0.coordinates() }
+  (approach, is_covered) = each((4.0, true), (3.4, true), (3.2, false), (4.8, false))
+  end = End { knot, node: 4, approach: approach.coordinates(), error: 0.1 }
+  expect planner.covers_approach(Chord { start, end, noise: 0.0 }) == is_covered
+}
+
+test "a tolerance that the passes' own rounding would use up is too fine, whatever the limit" {
+  planner = planner_of([0.0, 1.0, 0.0], Rule.cubic(), [], 2e-15)
+  expect planner.knots(0, false, 1000) fails :too_fine
+}
