@@ -1,7 +1,7 @@
 # Notes
 
 ## Open questions
-None.
+- An open chain of one point is outlined as that point, and a chain with an end is refused under a rule that isn't proved to join. Which wins when both apply? For now the refusal does, as do those for a bad tolerance, a rule that isn't proved to converge, and a point that isn't finite.
 
 ## Rules that must always hold
 1. A portion that I refine has exactly the values that I'd get by refining everything and slicing.
@@ -30,7 +30,9 @@ None.
 - Coordinates are added as F64s, and F32s are rounded once, at the end. A sum that's too large for its type becomes infinite, and isn't refused.
 - Colors mix in linear light, weighted by their opacity, and a channel that overshoots is clamped.
 - Rotations turn the short way from each original point to the next, whether or not it has any weight, and are blended as normalized quaternions. An exact half turn goes the way that its two quaternions' signs say. If they cancel exactly, the first is used.
-- Each sample of an outline is exactly a refined point of the same chain, after some number of passes. Positions rise strictly, and every edge has a sample, at its start or inside it.
-- An outline of values that aren't numbers or vectors is at the positions that its measured parts alone would give.
-- An outline is refused for a tolerance that isn't finite and above zero, a rule that isn't proved to converge, or one that isn't proved to join the chain's ends or corners. That goes for a chain of one point or none too, though an empty chain has no ends.
-- A portion of an outline is refused if it depends on a measured coordinate that isn't finite, if the tolerance is too fine for its values or positions, or if it has more samples than the caller's limit.
+- An outline's positions rise strictly. A loop's run from 0 up to but not including its number of points, and an open chain's last point is in the portion that ends at that number.
+- An empty chain has an empty outline. It has no ends, so its rule needn't join, but it has to converge, and the tolerance has to be valid. An empty portion is never refused for its points.
+- A portion of an outline depends on every point within its rule's reach, up to the nearest corners, even one that happens to have no weight there. Beside a corner, a lopsided rule's longer reach counts on both sides.
+- A tolerance is too fine for a portion if it's under four times the floats' epsilon times the largest coordinate within reach, so about 0.48 for F32s near a million. It's also too fine if a measured value would overflow, or if rounding would move one by an eighth of the tolerance.
+- A rule whose gaps shrink by less than a billionth, in as many passes as can be searched, is too fine at any tolerance.
+- If a portion could be refused for several reasons, it's given the first that's met, going along the chain. Rounding in the samples themselves is checked last.

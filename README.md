@@ -1,6 +1,6 @@
 # subdivide
 
-A Stet package that refines a chain of points, colors or poses under a small table of weights. Cutting the corners off a polygon again and again gives a smooth curve, and other weights give fractals. It refines only the part that you ask for, keeps marked corners sharp, says which original points influence each new one, and tests whether a rule is smooth and whether its curves meet their corners.
+A Stet package that refines a chain of points, colors or poses under a small table of weights. Cutting the corners off a polygon again and again gives a smooth curve, and other weights give fractals. It refines only the part that you ask for, for some number of passes or to a tolerance. It keeps marked corners sharp, says which original points influence each new one, and tests whether a rule is smooth and whether its curves meet their corners.
 
 Add it with `stet add PATH/TO/THIS/FOLDER local/subdivide`. It uses no ports.
 
@@ -68,6 +68,59 @@ These calls fail with a `CurveError` for an index that's out of range, for more 
 
 A point's cost grows with the number of passes and not with the chain's length. Ten passes of the four-point rule take about half a second for a million points.
 
+## Outlines
+If you know how far off you can afford to be, ask for an outline, and give no passes. Its samples go where the curve needs them, and you join them with straight lines.
+
+```stet
+import local/subdivide { Outline, Rule }
+import vectors { vec2 }
+
+fn main() {
+  square = [vec2(0.0, 0.0), vec2(8.0, 0.0), vec2(8.0, 8.0), vec2(0.0, 8.0)].list()
+  outline = Outline.closed(square, Rule.cubic(), tolerance: 0.1, corners: [0])
+  Console.print("{outline.all().size} samples in all")
+
+  // These are the samples of the first edge.
+  for sample in outline.portion(0, 1) {
+    Console.print("{sample.value.x.to_fixed(2)}, {sample.value.y.to_fixed(2)} at {sample.position}")
+  }
+}
+```
+```text
+26 samples in all
+0.00, 0.00 at 0
+1.98, 0.02 at 0.25
+3.84, 0.16 at 0.5
+5.44, 0.56 at 0.75
+6.11, 0.89 at 0.875
+```
+
+The *finished curve* is what the passes converge to. Go straight, at a steady pace, between the samples on either side of any position, across a loop's seam too. You're then within the tolerance of the finished curve at that same position, so an animation keeps its timing.
+
+| Call | What it does |
+|-|-|
+| `Outline.open(points, rule, tolerance, corners, max_rows)`, `Outline.closed(…)` | Examines the rule, and measures a chain of numbers or vectors, which are the `Measurable` types. `corners` is optional, and so is `max_rows`, which is as for `examine`. No samples are chosen yet. |
+| `Outline.open_by(points, part, rule, …)`, `Outline.closed_by(…)` | Does the same for any values, given the number or vector to measure in each original, as in `pose => pose.at`. The samples hold whole values, at the positions that those parts alone would give. The tolerance is only for a blend of those parts, so choose one that your values blend as they would a plain number. |
+| `all(max_samples)` | Returns every sample. `max_samples` is a million unless you set it. |
+| `portion(from, to, max_samples)` | Returns those whose positions are from `from` up to but not including `to`. Unlike a curve's, these count original points, from 0 to the number of them. |
+
+Each sample is a refined point of the same chain, after as many passes as it needed. Every end and corner is there, and every edge has at least one sample.
+
+An outline is never worse than you asked for. It fails with an `OutlineError` instead:
+
+| When | Error | Why |
+|-|-|-|
+| It's made | `:bad_tolerance` | The tolerance isn't a finite number above zero. |
+| | `:no_such_point(corner)` | A corner isn't one of the points. |
+| | `:not_proved_to_converge` | A higher `max_rows` may settle this, or the next. |
+| | `:not_proved_to_join` | This only matters if there's an end or a corner. |
+| Samples are asked for | `:no_such_portion(from, to)` | They're out of order or out of range. |
+| | `:not_finite(point)` | That point shapes the part that you asked for, and has a measured coordinate that's infinite or NaN. |
+| | `:too_fine` | The tolerance is within a few steps of the values' floats, or of what rounding may add over the passes. Or the positions are too coarse, as for a rule so slow to settle that no curve has passes enough. |
+| | `:too_many_samples(limit)` | There would be more than `max_samples`. |
+
+A portion's cost doesn't grow with the chain's length, so make the outline once and keep it. A million samples take a second or two, and so does refusing more. Making an outline takes a few milliseconds for a small table. With ends or corners, that grows with the fourth power of the table's width, and reaches a second at a hundred columns.
+
 ## Values
 F32, F64, `vectors.Vec2`, `Vec3` and `Vec4`, `colors.Color`, and extra/space's `Quat` and `Pose` are all `Blendable`. So is your own type, once it has a weighted average:
 
@@ -92,7 +145,7 @@ Stroke is Blendable {
 Each value is blended once, straight from the originals, so a color isn't rounded again with every pass.
 
 ## What's proved
-These hold for calls that return. The ones about curves are proved for chains of `Vec2<F64>`, and the code is the same for other values. No claim says that a point other than a corner or an end can be refined, or what its value is. Those are only tested.
+These hold for calls that return. The ones about curves and outlines are proved for chains of `Vec2<F64>`, and the code is the same for other values. No claim says that a point other than a corner or an end can be refined, or what its value is. Those are only tested.
 
 - A portion has exactly the samples that you'd get by refining everything and slicing. It can be refined whenever the whole can.
 - Each marked corner, and each end of an open chain, comes back unchanged at `index_of(point)`, under any rule and any number of passes. That says nothing about the points beside it.
@@ -103,6 +156,14 @@ These hold for calls that return. The ones about curves are proved for chains of
 - A rule is said to join just when it's proved to converge and, on each side of a corner, the gaps between the nearest points narrow exactly, in a single pass or in some number that your limit allows. Those points are proved to take nothing from any further out. That passing this test implies joining is argued in core/joining.stet, and isn't proved. That the test's table of gaps matches real curves is only tested.
 - A higher limit never loses the verdict that a rule joins.
 - `examine()` gives the same answer as `examine(max_rows: 4096)`. It stops only when there's no next order of differences, or when that order doesn't shrink in a single pass or in any number that your limit allows. No evidence takes more passes than that.
+
+For outlines, **the tolerance itself isn't proved,** and no claim says that an outline's samples won't be refused. These are proved:
+
+- A portion has exactly the samples of the whole outline whose positions are in it, to the last bit. It succeeds whenever the whole does, under the same limit.
+- Each marked corner, and each end of an open chain, is in the whole outline unchanged, at its own position, and lists only itself.
+- A sample between any two ends or corners lists only points between them, and any other sample lists none of those but the two themselves. That says nothing about a loop with just one corner, or about which samples are chosen.
+- The whole outline has a sample on every edge, and no more samples than your limit.
+- `Outline.open` and `Outline.closed` succeed just when the tolerance is finite and above zero, the corners are points, and `examine(max_rows)` says that the rule converges, and that it joins if there's an end or a corner. Which error they give is only tested.
 
 ## What's only tested, or checked as it runs
 - The refined values and positions are compared with a model that applies the table pass by pass, on generated rules and chains. For F64s, that goes up to 24 points, and ten passes or 1,024 points to an edge. Beyond that, points on a cubic are tested to stay on it for up to 52 passes.
@@ -115,3 +176,13 @@ These hold for calls that return. The ones about curves are proved for chains of
 - The test of smoothness finds the known answers for nine well-known rules and for B-splines up to degree twelve, and real curves shrink as fast as its evidence says.
 - Generated rules that are said to join do close in on their ends and corners, from both sides. Generated symmetric tables join at every limit that proves them to converge. Mirroring or padding a table keeps its verdict. Of 300 lopsided rules, three close in and are still undecided.
 - On every call, a sample's weights are checked for their size, and to sum to one within a millionth. Those checks don't prove a bound on the rounding in a value. On generated tables, at up to 2^44 points an edge, each F64 that's returned is tested against exact arithmetic, and is right to a millionth of the largest original. Ten convergent rules are tested not to be refused, at up to 2^52 points an edge.
+
+For outlines:
+
+- That an outline is within its tolerance is argued in core/margins.stet and core/planner.stet. The bounds there are worked out in floats, with an estimate of their rounding. Outlines are tested against the deepest curve that can be made, on generated chains, under nine well-known rules and generated lopsided ones. That's also tested for two fractals, for tables of up to 101 rows, for F32s near a million, and for F64s near a trillion or scaled to near the ends of their range.
+- On every call, positions are checked to rise strictly and to stay on their edges, and each sample's measured part is checked against the value that was planned for it.
+- Samples are compared, to the last bit, with the points of curves that are made with passes.
+- Moving points beyond a corner, even to NaN, changes no sample and no choice of samples.
+- A portion fits a limit just when it has no more samples than that. Under the three built-in rules, it's refused for a point that isn't finite just when that point shapes it.
+- The nine well-known rules aren't refused, at tolerances down to a ten-thousandth on chains a few units wide, and a straight, even chain gets one sample for each point. Of 200 generated lopsided rules, 165 are outlined in at most 3,000 samples, and the rest are refused.
+- Values that are measured by a part are tested on a few examples.
