@@ -1,7 +1,8 @@
 # Notes
 
 ## Open questions
-- An open chain of one point is outlined as that point, and a chain with an end is refused under a rule that isn't proved to join. Which wins when both apply? For now the refusal does, as do those for a bad tolerance, a rule that isn't proved to converge, and a point that isn't finite.
+- What should a grid do with an end or a corner that isn't on it? Every sample is to be rounded, but rules 2 and 10 keep those where I put them. For now they stay, so they're the only samples that can be off the grid. They could be rounded, or refused.
+- What should a grid do if it's too coarse for the tolerance? Rounding takes a sample off the curve, and rule 8 still holds. For now the tolerance includes the rounding: an outline gets more samples where it needs room for that, and is refused where there's none. The tolerance could apply only before rounding.
 
 ## Rules that must always hold
 1. A portion that I refine has exactly the values that I'd get by refining everything and slicing.
@@ -14,6 +15,8 @@
 8. An outline that I'm given is nowhere further than my tolerance from the finished curve, at the same position. If that can't be promised, it's refused.
 9. A portion of an outline is exactly what I'd get by outlining everything and slicing, and it succeeds whenever the whole does.
 10. In an outline too, my corners and ends stay exactly where I put them. Nothing reaches across a corner, not even to change which samples are chosen.
+11. A coordinate that's rounded to my grid is never more than half a step from the one that it was rounded from, apart from its float's own precision.
+12. If I give no grid, my outline is exactly what it was before there were grids.
 
 ## Other rules
 - Smooth means at least one continuous derivative. A rule that's only proved to converge, as a fractal's may be, has its smoothness undecided.
@@ -31,8 +34,12 @@
 - Colors mix in linear light, weighted by their opacity, and a channel that overshoots is clamped.
 - Rotations turn the short way from each original point to the next, whether or not it has any weight, and are blended as normalized quaternions. An exact half turn goes the way that its two quaternions' signs say. If they cancel exactly, the first is used.
 - An outline's positions rise strictly. A loop's run from 0 up to but not including its number of points, and an open chain's last point is in the portion that ends at that number.
-- An empty chain has an empty outline. It has no ends, so its rule needn't join, but it has to converge, and the tolerance has to be valid. An empty portion is never refused for its points.
+- An open chain of one point is outlined as that point, but every refusal wins over that, including the one for a rule that isn't proved to join.
+- An empty chain has an empty outline. It has no ends, so its rule needn't join, but it has to converge, and the tolerance and any grid have to be valid. An empty portion is never refused for its points.
 - A portion of an outline depends on every point within its rule's reach, up to the nearest corners, even one that happens to have no weight there. Beside a corner, a lopsided rule's longer reach counts on both sides.
 - A tolerance is too fine for a portion if it's under four times the floats' epsilon times the largest coordinate within reach, so about 0.48 for F32s near a million. It's also too fine if a measured value would overflow, or if rounding would move one by an eighth of the tolerance.
 - A rule whose gaps shrink by less than a billionth, in as many passes as can be searched, is too fine at any tolerance.
 - If a portion could be refused for several reasons, it's given the first that's met, going along the chain. Rounding in the samples themselves is checked last.
+- A tie between two steps is judged on the float's exact value. The F64 that's written 0.35 is a little less than that, so it goes to three tenths.
+- On a grid, an end or a corner has no negative zero either. It gets a plain zero, which is the same place.
+- A grid is too coarse for a portion if rounding would move one of its samples, or the next one after it, by fifteen sixteenths of the tolerance. One that moves none by more than an eighth doesn't change which samples are chosen.
