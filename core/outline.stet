@@ -7,11 +7,11 @@ import ./layout { Layout, Shape }
 import ./margins { Margins }
 import ./measure { Gauge, Measurable }
 import ./patch { Mask }
-import ./planner { Knot, OutlineError, Planner, value_share }
+import ./planner { Knot, OutlineError, Planner }
 import ./rule { Rule }
 import ./stencil { Stencil }
 
-pub type Outline<T: Blendable> { points: List<T>, shape: Shape, stencil: Stencil, planner: Planner }
+pub type Outline<T: Blendable> { points: List<T>, shape: Shape, planner: Planner }
   claim @planner.layout.point_count == @points.size
 
 // Outlines a chain of numbers or vectors with two ends, which stay fixed. So does each point whose
@@ -92,7 +92,7 @@ fn Outline.of_shape(
 
   mask = Mask(rule)
   margins = Margins(mask, evidence.passes, layout.has_corners())
-  Outline { points, shape, stencil: Stencil(rule), planner: Planner(gauge, layout, mask, margins) }
+  Outline { points, shape, planner: Planner(gauge, layout, Stencil(rule), mask, margins) }
 }
 
 // Returns every sample, unless there are more than `max_samples`.
@@ -167,16 +167,14 @@ fn Outline.refine(self, knot: Knot) -> Sample<T>? {
   claim if result is some(sample) { F64(knot.edge) <= sample.position < F64(knot.edge + 1) }
   claim if result is some(sample) and 0 <= knot.edge < @points.size { @stops_at_corners(sample) }
 
-  Knot { edge, passes, place, point } = knot
+  Knot { edge, passes, .. } = knot
   if passes == 0 { return original(@points, edge) }
 
   position = @planner.position(knot)
   if not (F64(edge) <= position < F64(edge + 1)) { return none }
 
-  gauge = @planner.gauge
-  traced = try @stencil.trace(place, passes, @planner.layout.span_of(edge))
-  part = gauge.rounded((try blended(gauge.parts, traced, position)).value)
-  if not ((gauge.seen_from(edge, part) - point).length() <= value_share) { return none }
+  traced = try @planner.trace(knot)
+  _ = try @planner.part_of(knot, traced)
   blended(@points, traced, position)
 }
 

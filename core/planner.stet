@@ -7,19 +7,19 @@
 // An edge's first knot depends only on the points that shape the curve right there. So neighboring
 // edges agree on it without either one being planned, which is why a portion matches the whole.
 
-import ./curve { position_of }
+import ./curve { blended, position_of }
 import ./layout { Layout }
 import ./margins { Distance, Line, Margins, setting }
 import ./measure { Gauge }
 import ./patch { Mask, Patch, Point, Stretch }
-import ./stencil { Span }
+import ./stencil { Influence, Span, Stencil }
 
 // Distances are in tolerances (see `Gauge.seen_from`), and these share one out. The first is for
 // the chords as they're planned, the second for rounding a sample's value, and the third for
 // rounding its position, which counts for the chords on both sides of it. What's left covers the
 // rounding of the margins themselves.
 const chord_share = 0.8125
-pub const value_share = 0.125
+const value_share = 0.125
 const position_share = 0.03
 
 // How near a knot is taken to the finished curve, if there are passes enough. A chord's check takes
@@ -68,6 +68,7 @@ data Chord { start: Knot, end: End, noise: F64 }
 pub type Planner {
   pub readonly gauge: Gauge,
   pub readonly layout: Layout,
+  stencil: Stencil,
   mask: Mask,
   margins: Margins,
   // A *tick* is a place of the last pass that a curve this long can have. This says how many of
@@ -78,17 +79,34 @@ pub type Planner {
 pub fn Planner.new(
   take gauge: Gauge,
   take layout: Layout,
+  take stencil: Stencil,
   take mask: Mask,
   margins: Margins,
 ) -> Planner {
   most_per_edge = Size.largest() / max(layout.point_count, 1) - 1
   var ticks: List<Int> = [1]
   while ticks[0] <= most_per_edge / mask.arity { ticks.insert(0, ticks[0] * mask.arity) }
-  Planner { gauge, layout, mask, margins, ticks }
+  Planner { gauge, layout, stencil, mask, margins, ticks }
 }
 
 pub fn Planner.position(self, knot: Knot) -> F64 {
   position_of(knot.place, @mask.arity.pow(knot.passes))
+}
+
+// Follows a knot back to the originals, just as a curve would.
+pub fn Planner.trace(self, knot: Knot) -> List<Influence>? {
+  @stencil.trace(knot.place, knot.passes, @layout.span_of(knot.edge))
+}
+
+// Returns the measured part of a knot's sample, unless rounding takes it further from the plan than
+// the tolerance has room for.
+pub fn Planner.part_of(self, knot: Knot, traced: List<Influence>) -> Point? {
+  part = @gauge.rounded((try blended(@gauge.parts, traced, @position(knot))).value)
+  if @off_plan(knot, part) <= value_share { part } else { none }
+}
+
+fn Planner.off_plan(self, knot: Knot, part: Point) -> F64 {
+  (@gauge.seen_from(knot.edge, part) - knot.point).length()
 }
 
 // Returns the knots from an original point up to the next, or just the last point of an open chain.

@@ -4,7 +4,7 @@ import ./rule { Rule }
 fn planner_of(values: [F64], rule: Rule, corners: [Int], tolerance: F64) -> Planner {
   gauge = Gauge { parts: values.map(value => value.coordinates()), is_f32: false, tolerance }
   layout = Layout(:closed, values.size, corners, 1, 0)
-  Planner(gauge, layout, Mask(rule), Margins(Mask(rule), 1, layout.has_corners()))
+  Planner(gauge, layout, Stencil(rule), Mask(rule), Margins(Mask(rule), 1, layout.has_corners()))
 }
 
 fn places(knots: [Knot]) -> List<(Int, Int)> { knots.map(knot => (Int(knot.passes), knot.place)) }
