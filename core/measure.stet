@@ -2,6 +2,7 @@
 
 import vectors { Vec2, Vec3, Vec4, vec4 }
 import ./blend { Blendable }
+import ./grid { Steps, nearest_step }
 import ./patch { Point }
 
 pub trait Measurable: Blendable {
@@ -37,8 +38,8 @@ Vec4<T: Float + Measurable> is Measurable {
   is_f32 = T.is_f32
 }
 
-// The measured parts of a chain's points, and how far off they may be.
-pub data Gauge { parts: List<Point>, is_f32: Bool, tolerance: F64 }
+// The measured parts of a chain's points, how far off they may be, and any grid that they go on.
+pub data Gauge { parts: List<Point>, is_f32: Bool, tolerance: F64, steps: Steps? = none }
 
 pub fn Gauge.new<T, Part: Measurable>(points: [T], part: fn(T) -> Part, tolerance: F64) -> Gauge {
   Gauge { parts: points.map(point => part(point).coordinates()), is_f32: Part.is_f32, tolerance }
@@ -58,6 +59,12 @@ pub fn Gauge.seen_from(self, point: Int, part: Point) -> Point {
 // Rounds a blend of parts as their own type would.
 pub fn Gauge.rounded(self, part: Point) -> Point {
   if @is_f32 { part.to_f32().to_f64() } else { part }
+}
+
+// Rounds a finite part to the grid, if there is one.
+pub fn Gauge.on_grid(self, part: Point) -> Point {
+  steps = @steps else return part
+  part.map(coordinate => nearest_step(coordinate, steps, @is_f32))
 }
 
 // How far apart the floats may be near a part, in tolerances.

@@ -6,6 +6,9 @@
 //
 // An edge's first knot depends only on the points that shape the curve right there. So neighboring
 // edges agree on it without either one being planned, which is why a portion matches the whole.
+//
+// A grid moves each sample off its knot. Between two samples, that moves the outline by no more
+// than it moves the further of them, so their chord is planned that much closer to the curve.
 
 import ./curve { blended, position_of }
 import ./layout { Layout }
@@ -37,6 +40,7 @@ pub type OutlineError =
   | no_such_portion(Int, Int)
   | not_finite(Int)
   | too_fine
+  | grid_too_coarse
   | too_many_samples(Int)
 
 pub OutlineError is Shown {
@@ -49,13 +53,15 @@ pub OutlineError is Shown {
       :no_such_portion(from, to) => "the chain has no portion from {from} to {to}"
       :not_finite(point) => "point {point} has a measured coordinate that's infinite or NaN"
       :too_fine => "the tolerance is too fine for the precision of the values or positions"
+      :grid_too_coarse => "rounding to the grid would leave no room within the tolerance"
       :too_many_samples(limit) => "there would be more samples than max_samples, which is {limit}"
     }
   }
 }
 
 // The refined point at `place` after so many passes, and its part as seen from its edge's start.
-pub data Knot { edge: Int, passes: Size, place: Int, point: Point }
+// `room` is how far from the finished curve the chords on each side of it may be.
+pub data Knot { edge: Int, passes: Size, place: Int, point: Point, room: F64 = chord_share }
 
 // A knot is asked for at a *node*, where two stretches meet. Under a rule such as Chaikin's it lies
 // half a step further on, and the chord before it has to cover that too. So this has a line, from
@@ -64,6 +70,8 @@ data End { knot: Knot, node: Int, approach: Point, error: F64 }
 
 // `noise` is how far each pass's rounding may move the curve, on the edge that it's in.
 data Chord { start: Knot, end: End, noise: F64 }
+
+fn Chord.room(self) -> F64 { min(@start.room, @end.knot.room) }
 
 pub type Planner {
   pub readonly gauge: Gauge,
@@ -170,8 +178,8 @@ fn Planner.part_at(self, point: Int) -> Point fails OutlineError {
 }
 
 // Refines a patch that reaches from a node to its point, until that point will do as a knot.
-fn Planner.settle(self, take near: Patch, edge: Int, noise: F64) -> End {
-  claim result.knot.edge == edge
+fn Planner.settle(self, take near: Patch, edge: Int, noise: F64) -> End fails OutlineError {
+  claim if succeeds { result.knot.edge == edge }
 
   var patch = near
   loop {
@@ -182,12 +190,27 @@ fn Planner.settle(self, take near: Patch, edge: Int, noise: F64) -> End {
     approach = point - slope.scale(F64(place - node))
     Distance { polygon, margin } = @margins.distance(patch, Line { start: approach, slope })
     if polygon + margin <= knot_share or @is_deepest(patch) {
-      knot = Knot { edge, passes, place, point }
-      return End { knot, node, approach, error: polygon + margin + noise_after(passes, noise) }
+      var knot = Knot { edge, passes, place, point }
+      knot.room = @room_beside(knot)
+      if knot.room <= 0.0 { fail :grid_too_coarse }
+
+      // If a grid leaves its chords less room, a knot has to be that much nearer to the curve.
+      if polygon + margin <= knot_share * knot.room / chord_share or @is_deepest(patch) {
+        return End { knot, node, approach, error: polygon + margin + noise_after(passes, noise) }
+      }
     }
 
     patch = patch.refined(@mask, @mask.arity * node, @mask.arity * node + @mask.parity())
   }
+}
+
+// Rounding a sample to the grid comes out of its value's share first, and then out of its chords'.
+// A sample that can't be made takes nothing, since it's refused when it comes to be refined.
+fn Planner.room_beside(self, knot: Knot) -> F64 {
+  if @gauge.steps is none { return chord_share }
+  traced = @trace(knot) else return chord_share
+  part = @part_of(knot, traced) else return chord_share
+  chord_share - max(@off_plan(knot, @gauge.on_grid(part)) - value_share, 0.0)
 }
 
 // Adds the knots that are needed between the chord's own, which are at the two ends of the patch.
@@ -221,7 +244,7 @@ fn Planner.cut(self, patch: Patch, chord: Chord, limit: Size, edit knots: List<K
 fn Planner.fits(self, patch: Patch, chord: Chord, looks: Int) -> Bool {
   Stretch { passes, from, .. } = patch.stretch
   Distance { polygon, margin } = @margins.distance(patch, @line(chord, passes, from))
-  room = chord_share - noise_after(passes, chord.noise)
+  room = chord.room() - noise_after(passes, chord.noise)
   if polygon + margin <= room { return true }
 
   // Looks near a corner are free, since each pass leaves only a few stretches there.
@@ -235,7 +258,7 @@ fn Planner.fits(self, patch: Patch, chord: Chord, looks: Int) -> Bool {
 fn Planner.covers_approach(self, chord: Chord) -> Bool {
   End { knot, node, approach, error } = chord.end
   node == knot.place
-    or (@line(chord, knot.passes, node).start - approach).length() + error <= chord_share
+    or (@line(chord, knot.passes, node).start - approach).length() + error <= chord.room()
 }
 
 // The chord, as it's seen from a place after so many passes.

@@ -1,8 +1,15 @@
+import ./grid { Steps }
 import ./measure { Measurable }
 import ./rule { Rule }
 
-fn planner_of(values: [F64], rule: Rule, corners: [Int], tolerance: F64) -> Planner {
-  gauge = Gauge { parts: values.map(value => value.coordinates()), is_f32: false, tolerance }
+fn planner_of(
+  values: [F64],
+  rule: Rule,
+  corners: [Int],
+  tolerance: F64,
+  steps: Steps? = none,
+) -> Planner {
+  gauge = Gauge { parts: values.map(value => value.coordinates()), is_f32: false, tolerance, steps }
   layout = Layout(:closed, values.size, corners, 1, 0)
   Planner(gauge, layout, Stencil(rule), Mask(rule), Margins(Mask(rule), 1, layout.has_corners()))
 }
@@ -45,4 +52,30 @@ test "a chord has to follow the curve from its last node to its knot" {
 test "a tolerance that the passes' own rounding would use up is too fine, whatever the limit" {
   planner = planner_of([0.0, 1.0, 0.0], Rule.cubic(), [], 2e-15)
   expect planner.knots(0, false, 1000) fails :too_fine
+}
+
+test "a grid takes room from the chords only once it has used up the value's share" {
+  (value, room) = each((3.0, 0.8125), (3.0625, 0.8125), (3.25, 0.4375), (2.5625, 0.0625))
+  expect planner_of([value], Rule.cubic(), [], 0.5, 1).knots(0, false, 1)[0].room == room
+}
+
+test "a grid that leaves no room is too coarse, but takes none at a corner" {
+  expect planner_of([2.53125], Rule.cubic(), [], 0.5, 1).knots(0, false, 1) fails :grid_too_coarse
+  expect planner_of([2.53125], Rule.cubic(), [0], 0.5, 1).knots(0, false, 1)[0].room == chord_share
+}
+
+// This edge is a parabola too. Its chord is off by 1/4, and the grid moves each end by `shift`.
+test "a chord is cut only if the grid's rounding leaves it too little room" {
+  (shift, count) = each((0.0, 1), (0.0625, 1), (0.25, 2))
+  values = List.filled_by(9, at => F64(at * at) + shift)
+  expect planner_of(values, Rule.four_point(), [], 0.5, 2).knots(4, false, 9).size == count
+}
+
+test "a chord has the room of its tighter knot, from its last node on too" {
+  planner = planner_of([0.0; 3], Rule.chaikin(), [], 1.0)
+  (before, after) = each((0.5, 0.8), (0.8, 0.5), (0.8, 0.8))
+  start = Knot { edge: 0, passes: 0, place: 0, point: Point.zero(), room: before }
+  knot = Knot { edge: 1, passes: 1, place: 5, point: 5.0.coordinates(), room: after }
+  end = End { knot, node: 4, approach: 3.4.coordinates(), error: 0.1 }
+  expect planner.covers_approach(Chord { start, end, noise: 0.0 }) == (before == after)
 }
