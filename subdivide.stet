@@ -25,6 +25,7 @@ pub type Influence = stencil.Influence
 pub type CurveError = layout.CurveError
 
 pub trait Measurable = measure.Measurable
+pub trait Roundable = measure.Roundable
 pub type Outline<T: Blendable> = outline.Outline<T>
 pub type OutlineError = planner.OutlineError
 

@@ -170,6 +170,12 @@ pub fn Layout.span_of(self, edge: Int) -> Span? {
   @span_after(@corners.partition_point(corner => corner.point <= edge))
 }
 
+pub fn Layout.is_corner(self, point: Int) -> Bool {
+  claim if 0 <= point < @point_count { result == @is_fixed(point) }
+
+  @span_of(point) is some(span) and span.from == point
+}
+
 // Returns the stretch that follows so many corners. On a loop, it may cross the seam.
 fn Layout.span_after(self, passed: Size) -> Span? {
   first = try @corners.first()

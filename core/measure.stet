@@ -1,6 +1,6 @@
 // The values that have a distance between them, which are numbers and vectors.
 
-import vectors { Vec2, Vec3, Vec4, vec4 }
+import vectors { Vec2, Vec3, Vec4, vec2, vec3, vec4 }
 import ./blend { Blendable }
 import ./grid { Steps, nearest_step }
 import ./patch { Point }
@@ -36,6 +36,34 @@ Vec3<T: Float + Measurable> is Measurable {
 Vec4<T: Float + Measurable> is Measurable {
   fn coordinates(self) -> Vec4<F64> { @to_f64() }
   is_f32 = T.is_f32
+}
+
+// A value that's nothing but its coordinates, so that it can be put on a grid.
+pub trait Roundable: Measurable {
+  // Undoes `coordinates`.
+  from_coordinates(point: Vec4<F64>) -> Self uses nothing
+}
+
+F64 is Roundable {
+  fn from_coordinates(point: Vec4<F64>) -> F64 { point.x }
+}
+
+F32 is Roundable {
+  fn from_coordinates(point: Vec4<F64>) -> F32 { F32(point.x) }
+}
+
+Vec2<T: Float + Measurable> is Roundable {
+  fn from_coordinates(point: Vec4<F64>) -> Vec2<T> { vec2(T(point.x), T(point.y)) }
+}
+
+Vec3<T: Float + Measurable> is Roundable {
+  fn from_coordinates(point: Vec4<F64>) -> Vec3<T> { vec3(T(point.x), T(point.y), T(point.z)) }
+}
+
+Vec4<T: Float + Measurable> is Roundable {
+  fn from_coordinates(point: Vec4<F64>) -> Vec4<T> {
+    vec4(T(point.x), T(point.y), T(point.z), T(point.w))
+  }
 }
 
 // The measured parts of a chain's points, how far off they may be, and any grid that they go on.

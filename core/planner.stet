@@ -34,6 +34,7 @@ const closer_looks = 2
 
 pub type OutlineError =
   | bad_tolerance
+  | bad_grid
   | not_proved_to_converge
   | not_proved_to_join
   | no_such_point(Int)
@@ -47,6 +48,7 @@ pub OutlineError is Shown {
   fn text(self) -> Text {
     match self {
       :bad_tolerance => "the tolerance isn't a finite number above zero"
+      :bad_grid => "the grid has fewer than one step to a unit"
       :not_proved_to_converge => "the rule isn't proved to converge, within max_rows"
       :not_proved_to_join => "the rule isn't proved to join ends and corners, within max_rows"
       :no_such_point(point) => "the chain has no point {point}"
