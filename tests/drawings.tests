@@ -1,7 +1,7 @@
 // Checks an outline against curves that are made with passes.
 
 import random { Rng }
-import subdivide { Blendable, Curve, Measurable, Outline, Rule, Sample }
+import subdivide { Blendable, Curve, Measurable, Outline, Roundable, Rule, Sample }
 import vectors { Vec4 }
 
 // Everything that an outline is made from.
@@ -19,6 +19,19 @@ pub fn Drawing.outline<T: Measurable>(self) -> Outline<T> {
   } else {
     Outline.open(@points, @rule, @tolerance, @corners)
   }
+}
+
+pub fn Drawing.on_grid<T: Roundable>(self, steps: Int) -> Outline<T> {
+  if @is_closed {
+    Outline.closed_on_grid(@points, @rule, @tolerance, steps, @corners)
+  } else {
+    Outline.open_on_grid(@points, @rule, @tolerance, steps, @corners)
+  }
+}
+
+pub fn Drawing.is_fixed_at(self, position: F64) -> Bool {
+  ends = if @is_closed { List<Int>() } else { [0, @points.size - 1].list() }
+  (ends + @corners).any(point => F64(point) == position)
 }
 
 fn Drawing.curve(self, passes: Size) -> Curve<T> {
@@ -98,11 +111,16 @@ pub fn Drawing.worst_error<T: Measurable>(self, samples: [Sample<T>], edit rng: 
 
 // Some curve of the same chain has this very sample.
 pub fn Drawing.has_refined_point<T: Blendable + Equal>(self, sample: Sample<T>) -> Bool {
-  edge = sample.position.to_int() else return false
+  @has_point_near(sample.position, point => point == sample)
+}
+
+// Some curve of the same chain has a point beside this position that's as wanted.
+pub fn Drawing.has_point_near(self, position: F64, is_wanted: fn(Sample<T>) -> Bool) -> Bool {
+  edge = position.to_int() else return false
   for passes in 0..=@most_passes() {
     curve = @curve(passes)
-    index = index_near(curve, edge, @rule.rows.size.pow(passes), sample.position)
-    if curve.portion(max(index - 1, 0), min(index + 2, curve.size())).has(sample) { return true }
+    index = index_near(curve, edge, @rule.rows.size.pow(passes), position)
+    if curve.portion(max(index - 1, 0), min(index + 2, curve.size())).any(is_wanted) { return true }
   }
 
   false

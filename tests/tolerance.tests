@@ -10,7 +10,7 @@ import ./samples { Known }
 type Point = Vec2<F64>
 
 // Some chains are straight and even, so that nothing hides what the rule itself does to a line.
-fn drawing_of(take rule: Rule, edit rng: Rng, tolerance: F64) -> Drawing<Point> {
+pub fn drawing_of(take rule: Rule, edit rng: Rng, tolerance: F64) -> Drawing<Point> {
   (count, is_straight) = (rng.between(1, 8), rng.chance(0.2))
   points = List.filled_by(count, at => {
     if is_straight { vec2(F64(at), 1.0) } else { vec2(rng.float(), rng.float()) * 4.0 }
@@ -65,7 +65,7 @@ test "a rule may have many rows, and needs few more samples for it" {
   expect Drawing { points, is_closed: true, rule, tolerance: 0.01, corners }.checked().size <= 100
 }
 
-fn small_drawing(edit rng: Rng) -> Drawing<Point> {
+pub fn small_drawing(edit rng: Rng) -> Drawing<Point> {
   texts = Known.all.map(known => known.text)
     + ["0 1 0 0; -1/4 3/4 3/4 -1/4", "0 1 0; -2/5 1 2/5", "2/5 1 -2/5; 0 1 0", "7/8 1/8; 3/8 5/8"]
   drawing_of(Rule.parse(texts[rng.below(texts.size)]), edit rng, 0.25)
