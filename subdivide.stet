@@ -5,6 +5,7 @@ pub module
 import ./core/blend
 import ./core/curve
 import ./core/fraction
+import ./core/grid_outline
 import ./core/layout
 import ./core/measure
 import ./core/outline
@@ -25,9 +26,11 @@ pub type Influence = stencil.Influence
 pub type CurveError = layout.CurveError
 
 pub trait Measurable = measure.Measurable
-pub trait Roundable = measure.Roundable
 pub type Outline<T: Blendable> = outline.Outline<T>
 pub type OutlineError = planner.OutlineError
+
+pub trait Roundable = measure.Roundable
+pub type GridOutline<T: Roundable> = grid_outline.GridOutline<T>
 
 pub type Examination = smoothness.Examination
 pub type Convergence = smoothness.Convergence

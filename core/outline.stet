@@ -3,22 +3,15 @@
 
 import ./blend { Blendable }
 import ./curve { Sample, blended, original }
-import ./grid { Steps }
 import ./layout { Layout, Shape }
 import ./margins { Margins }
-import ./measure { Gauge, Measurable, Roundable }
-import ./patch { Mask, Point }
+import ./measure { Gauge, Measurable }
+import ./patch { Mask }
 import ./planner { Knot, OutlineError, Planner }
 import ./rule { Rule }
 import ./stencil { Stencil }
 
-pub type Outline<T: Blendable> {
-  points: List<T>,
-  shape: Shape,
-  planner: Planner,
-  // On a grid, this makes a sample's value from its rounded coordinates.
-  value_at: (fn(Point) -> T)? = none,
-}
+pub type Outline<T: Blendable> { points: List<T>, shape: Shape, internal readonly planner: Planner }
   claim @planner.layout.point_count == @points.size
 
 // Outlines a chain of numbers or vectors with two ends, which stay fixed. So does each point whose
@@ -43,53 +36,6 @@ pub fn Outline.closed<T: Measurable>(
 ) -> Outline<T> fails OutlineError {
   Outline.closed_by(points, point => point, rule, tolerance, corners, max_rows)
 }
-
-// Outlines a chain with two ends, and rounds its samples to a grid through zero. The tolerance
-// includes that rounding. The ends and corners still stay fixed, even if they're off the grid.
-pub fn Outline.open_on_grid<T: Roundable>(
-  points: [T],
-  rule: Rule,
-  tolerance: F64,
-  steps_per_unit: Int,
-  corners: [Int] = [],
-  max_rows: Size = 4096,
-) -> Outline<T> fails OutlineError {
-  Outline.on_grid(:open, points, rule, tolerance, steps_per_unit, corners, max_rows)
-}
-
-// The same, for a loop.
-pub fn Outline.closed_on_grid<T: Roundable>(
-  points: [T],
-  rule: Rule,
-  tolerance: F64,
-  steps_per_unit: Int,
-  corners: [Int] = [],
-  max_rows: Size = 4096,
-) -> Outline<T> fails OutlineError {
-  Outline.on_grid(:closed, points, rule, tolerance, steps_per_unit, corners, max_rows)
-}
-
-fn Outline.on_grid<T: Roundable>(
-  shape: Shape,
-  points: [T],
-  rule: Rule,
-  tolerance: F64,
-  steps_per_unit: Int,
-  corners: [Int],
-  max_rows: Size,
-) -> Outline<T> fails OutlineError {
-  steps = Steps.of(steps_per_unit) else fail :bad_grid
-  gauge = Gauge { ..Gauge(points, point => point, tolerance), steps }
-
-  // Ends and corners aren't rounded, so they lose any negative zeros here, by having zero added.
-  unsigned = points.map(point => value_at<T>(point.coordinates() + Point.zero()))
-  Outline {
-    ..Outline.of_shape(shape, unsigned, gauge, rule, corners, max_rows),
-    value_at: value_at<T>,
-  }
-}
-
-fn value_at<T: Roundable>(point: Point) -> T { T.from_coordinates(point) }
 
 // Outlines a chain of any values, given the number or vector to measure in each. The samples hold
 // whole values, at the positions that a chain of those parts alone would give.
@@ -118,7 +64,7 @@ pub fn Outline.closed_by<T: Blendable, Part: Measurable>(
   Outline.of_shape(:closed, points, gauge, rule, corners, max_rows)
 }
 
-fn Outline.of_shape(
+internal fn Outline.of_shape(
   shape: Shape,
   take points: List<T>,
   take gauge: Gauge,
@@ -215,30 +161,21 @@ fn Outline.refine_all(self, knots: [Knot]) -> List<Sample<T>> fails OutlineError
   samples
 }
 
-// Refines a knot just as a curve would, and puts it on any grid. Returns none if rounding takes its
-// position off its edge, or its measured part too far from the plan.
+// Refines a knot just as a curve would. Returns none if rounding takes its position off its edge,
+// or its measured part further from the plan than the tolerance has room for.
 fn Outline.refine(self, knot: Knot) -> Sample<T>? {
   claim if result is some(sample) { F64(knot.edge) <= sample.position < F64(knot.edge + 1) }
   claim if result is some(sample) and 0 <= knot.edge < @points.size { @stops_at_corners(sample) }
 
   Knot { edge, passes, .. } = knot
-  if passes == 0 {
-    sample = original(@points, edge)
-    if @value_at is none or @planner.layout.is_corner(edge) { return sample }
-    return @put_on_grid(sample, @planner.gauge.parts[edge])
-  }
+  if passes == 0 { return original(@points, edge) }
 
   position = @planner.position(knot)
   if not (F64(edge) <= position < F64(edge + 1)) { return none }
 
   traced = try @planner.trace(knot)
-  part = try @planner.part_of(knot, traced)
-  @put_on_grid(try blended(@points, traced, position), part)
-}
-
-fn Outline.put_on_grid(self, take sample: Sample<T>, part: Point) -> Sample<T> {
-  if @value_at is some(make) { sample.value = make(@planner.gauge.on_grid(part)) }
-  sample
+  _ = try @planner.part_of(knot, traced)
+  blended(@points, traced, position)
 }
 
 pub spec fn point_count<T: Blendable>(outline: Outline<T>) -> Int { outline.points.size }

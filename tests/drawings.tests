@@ -1,7 +1,7 @@
 // Checks an outline against curves that are made with passes.
 
 import random { Rng }
-import subdivide { Blendable, Curve, Measurable, Outline, Roundable, Rule, Sample }
+import subdivide { Blendable, Curve, GridOutline, Measurable, Outline, Roundable, Rule, Sample }
 import vectors { Vec4 }
 
 // Everything that an outline is made from.
@@ -21,11 +21,11 @@ pub fn Drawing.outline<T: Measurable>(self) -> Outline<T> {
   }
 }
 
-pub fn Drawing.on_grid<T: Roundable>(self, steps: Int) -> Outline<T> {
+pub fn Drawing.on_grid<T: Roundable>(self, steps: Int) -> GridOutline<T> {
   if @is_closed {
-    Outline.closed_on_grid(@points, @rule, @tolerance, steps, @corners)
+    GridOutline.closed(@points, @rule, @tolerance, steps, @corners)
   } else {
-    Outline.open_on_grid(@points, @rule, @tolerance, steps, @corners)
+    GridOutline.open(@points, @rule, @tolerance, steps, @corners)
   }
 }
 

@@ -1,6 +1,6 @@
 // Outlines on a grid, whose samples were worked out beforehand.
 
-import subdivide { Blendable, Curve, Outline, Rule, Sample }
+import subdivide { Blendable, Curve, GridOutline, Outline, Rule, Sample }
 import vectors { Vec2, vec2, vec3, vec4 }
 
 type Point = Vec2<F64>
@@ -16,7 +16,7 @@ fn rounded(point: Point, steps: F64) -> Point {
 }
 
 test "a square's refined points are rounded to fortieths" {
-  samples = Outline.closed_on_grid(square, Rule.chaikin(), 0.25, 40).all()
+  samples = GridOutline.closed(square, Rule.chaikin(), 0.25, 40).all()
   expect 4 <= samples.size <= 64
 
   refined = List
@@ -26,7 +26,7 @@ test "a square's refined points are rounded to fortieths" {
 }
 
 test "ties go away from zero, and zero isn't negative" {
-  samples = Outline<F64>.open_on_grid([0.0, 2.5, -2.5, -0.25, 1.49, 4.0], straight(), 20.0, 1).all()
+  samples = GridOutline<F64>.open([0.0, 2.5, -2.5, -0.25, 1.49, 4.0], straight(), 20.0, 1).all()
   expect values(samples) == [0.0, 3.0, -3.0, 0.0, 1.0, 4.0]
   expect samples[3].value.bits() == 0
   expect samples.map(it => it.position) == [0.0, 1.0, 2.0, 3.0, 4.0, 5.0]
@@ -34,23 +34,23 @@ test "ties go away from zero, and zero isn't negative" {
 
 test "tenths are the floats that are written that way, in either size" {
   points = [vec2(0.0, 0.0), vec2(1.234, 0.26), vec2(2.071, -0.349), vec2(3.0, 0.0)]
-  samples = Outline.open_on_grid(points, Rule.four_point(), 5.0, 10).all()
+  samples = GridOutline.open(points, Rule.four_point(), 5.0, 10).all()
   expect values(samples) == [vec2(0.0, 0.0), vec2(1.2, 0.3), vec2(2.1, -0.3), vec2(3.0, 0.0)]
   expect samples[1].influences.map(it => (it.point, it.weight)) == [(1, 1.0)]
 
-  narrow = Outline.open_on_grid(points.map(it => it.to_f32()), Rule.four_point(), 5.0, 10).all()
+  narrow = GridOutline.open(points.map(it => it.to_f32()), Rule.four_point(), 5.0, 10).all()
   expect values(narrow)
     == [vec2<F32>(0.0, 0.0), vec2<F32>(1.2, 0.3), vec2<F32>(2.1, -0.3), vec2<F32>(3.0, 0.0)]
 }
 
 test "samples that round to the same place are all kept, and count toward the limit" {
-  outline = Outline<F64>.open_on_grid([0.0, 0.1, 0.2, 0.3, 1.0], straight(), 20.0, 1)
+  outline = GridOutline<F64>.open([0.0, 0.1, 0.2, 0.3, 1.0], straight(), 20.0, 1)
   expect values(outline.all(max_samples: 5)) == [0.0, 0.0, 0.0, 0.0, 1.0]
   expect outline.all(max_samples: 4) fails :too_many_samples(4)
 }
 
 test "portions on a grid, put end to end, are the whole outline" {
-  outline = Outline.closed_on_grid(square, Rule.cubic(), 0.1, 1000)
+  outline = GridOutline.closed(square, Rule.cubic(), 0.1, 1000)
   whole = outline.all()
   expect whole.all(sample => sample.value == rounded(sample.value, 1000.0))
   expect [(0, 1), (1, 3), (3, 4)].flat_map(((from, to)) => outline.portion(from, to)) == whole
@@ -58,39 +58,39 @@ test "portions on a grid, put end to end, are the whole outline" {
 
 test "fewer than one step to a unit is refused" {
   (points, steps) = (each(square, List<Point>()), each(0, -40, Int.min_value()))
-  expect Outline.closed_on_grid(points, Rule.chaikin(), 0.25, steps) fails :bad_grid
-  expect Outline.open_on_grid(points, Rule.chaikin(), 0.25, steps) fails :bad_grid
+  expect GridOutline.closed(points, Rule.chaikin(), 0.25, steps) fails :bad_grid
+  expect GridOutline.open(points, Rule.chaikin(), 0.25, steps) fails :bad_grid
 }
 
 test "an empty chain on a grid has an empty outline" {
-  expect Outline<Point>.open_on_grid([], Rule.chaikin(), 0.25, 40).all().is_empty()
-  expect Outline<Point>.closed_on_grid([], Rule.chaikin(), 0.25, 40).all().is_empty()
+  expect GridOutline<Point>.open([], Rule.chaikin(), 0.25, 40).all().is_empty()
+  expect GridOutline<Point>.closed([], Rule.chaikin(), 0.25, 40).all().is_empty()
 }
 
 test "an open chain of one point is that point, unless its rule isn't proved to join" {
   lone = [vec2(1.0, 2.0)].list()
-  expect values(Outline.open_on_grid(lone, Rule.chaikin(), 0.5, 40).all()) == lone
+  expect values(GridOutline.open(lone, Rule.chaikin(), 0.5, 40).all()) == lone
 
   torn = Rule.parse("-3/4 7/8 3/4 1/8; -3/8 -1/8 9/8 3/8")
-  expect Outline.open_on_grid(lone, torn, 0.5, 40) fails :not_proved_to_join
+  expect GridOutline.open(lone, torn, 0.5, 40) fails :not_proved_to_join
   expect Outline.open(lone, torn, 0.5) fails :not_proved_to_join
 }
 
 test "every coordinate of each type is rounded" {
   (rule, wide) = (Rule.cubic(), vec4(0.14, -0.26, 1.31, 2.77))
   (narrow, expected) = (wide.to_f32(), vec4<F32>(0.1, -0.3, 1.3, 2.8))
-  expect values(Outline.closed_on_grid([wide], rule, 1.0, 10).all()) == [vec4(0.1, -0.3, 1.3, 2.8)]
-  expect values(Outline.closed_on_grid([wide.xyz()], rule, 1.0, 10).all()) == [vec3(0.1, -0.3, 1.3)]
-  expect values(Outline.closed_on_grid([narrow], rule, 1.0, 10).all()) == [expected]
-  expect values(Outline.closed_on_grid([narrow.xyz()], rule, 1.0, 10).all()) == [expected.xyz()]
-  expect values(Outline.closed_on_grid([narrow.y], rule, 1.0, 10).all()) == [expected.y]
+  expect values(GridOutline.closed([wide], rule, 1.0, 10).all()) == [vec4(0.1, -0.3, 1.3, 2.8)]
+  expect values(GridOutline.closed([wide.xyz()], rule, 1.0, 10).all()) == [vec3(0.1, -0.3, 1.3)]
+  expect values(GridOutline.closed([narrow], rule, 1.0, 10).all()) == [expected]
+  expect values(GridOutline.closed([narrow.xyz()], rule, 1.0, 10).all()) == [expected.xyz()]
+  expect values(GridOutline.closed([narrow.y], rule, 1.0, 10).all()) == [expected.y]
 }
 
 test "ends and corners stay where they were put, even off the grid" {
-  outline = Outline<F64>.open_on_grid([0.3, 1.3, 2.3, 3.3, 4.3], straight(), 20.0, 1, corners: [2])
+  outline = GridOutline<F64>.open([0.3, 1.3, 2.3, 3.3, 4.3], straight(), 20.0, 1, corners: [2])
   expect values(outline.all()) == [0.3, 1.0, 2.3, 3.0, 4.3]
 
-  around = Outline<F64>.closed_on_grid([0.3, 1.3, 2.3], straight(), 20.0, 1, corners: [1])
+  around = GridOutline<F64>.closed([0.3, 1.3, 2.3], straight(), 20.0, 1, corners: [1])
   expect values(around.all()) == [0.0, 1.3, 2.0]
 }
 
@@ -99,7 +99,7 @@ fn bits(points: [Point]) -> List<(u64, u64)> { points.map(it => (it.x.bits(), it
 
 test "an end or a corner loses its negative zeros on a grid, and only there" {
   points = [vec2(-0.0, 0.3), vec2(1.0, -0.0), vec2(-0.0, -0.0)].list()
-  on_grid = Outline.open_on_grid(points, straight(), 20.0, 1, corners: [1]).all()
+  on_grid = GridOutline.open(points, straight(), 20.0, 1, corners: [1]).all()
   expect bits(values(on_grid)) == bits([vec2(0.0, 0.3), vec2(1.0, 0.0), vec2(0.0, 0.0)])
 
   plain = Outline.open(points, straight(), 20.0, corners: [1]).all()
@@ -107,9 +107,9 @@ test "an end or a corner loses its negative zeros on a grid, and only there" {
 }
 
 test "a grid is refused where its rounding would break the tolerance, and only there" {
-  expect Outline.closed_on_grid(square, Rule.chaikin(), 0.01, 1).all() fails :grid_too_coarse
+  expect GridOutline.closed(square, Rule.chaikin(), 0.01, 1).all() fails :grid_too_coarse
 
-  outline = Outline<F64>.open_on_grid([0.0, 5.0, 2.0, 2.5, 7.0], straight(), 0.001, 1)
+  outline = GridOutline<F64>.open([0.0, 5.0, 2.0, 2.5, 7.0], straight(), 0.001, 1)
   expect values(outline.portion(0, 2)) == [0.0, 5.0]
   expect outline.portion(2, 3) fails :grid_too_coarse
   expect outline.portion(3, 4) fails :grid_too_coarse
@@ -119,9 +119,9 @@ test "a grid is refused where its rounding would break the tolerance, and only t
 test "a point that isn't finite, or a curve that overflows, is refused as it is with no grid" {
   (bad, at) = (each(F64.nan(), F64.infinity()), each(0..3))
   points = List.filled_by(3, point => if point == at { bad } else { 1.0 })
-  expect Outline.open_on_grid(points, Rule.cubic(), 1.0, 40).all() fails :not_finite(at)
+  expect GridOutline.open(points, Rule.cubic(), 1.0, 40).all() fails :not_finite(at)
 
   most = F32.max_value()
-  expect Outline<F32>.open_on_grid([0.0, most, most, 0.0], Rule.four_point(), 1e36, 40)
+  expect GridOutline<F32>.open([0.0, most, most, 0.0], Rule.four_point(), 1e36, 40)
     .all() fails :too_fine
 }

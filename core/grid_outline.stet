@@ -1,0 +1,83 @@
+// An outline whose samples are rounded to a grid through zero. The tolerance includes that
+// rounding, since the planner leaves room for it.
+
+import ./curve { Sample }
+import ./grid { Steps }
+import ./layout { Shape }
+import ./measure { Gauge, Roundable }
+import ./outline { Outline }
+import ./patch { Point }
+import ./planner { OutlineError }
+import ./rule { Rule }
+
+pub type GridOutline<T: Roundable> { unrounded: Outline<T> }
+
+// Outlines a chain as `Outline.open` does, on a grid of so many steps to a unit. Its ends and
+// corners still stay fixed, even if they're off the grid.
+pub fn GridOutline.open(
+  take points: List<T>,
+  rule: Rule,
+  tolerance: F64,
+  steps_per_unit: Int,
+  corners: [Int] = [],
+  max_rows: Size = 4096,
+) -> GridOutline<T> fails OutlineError {
+  GridOutline.of_shape(:open, points, rule, tolerance, steps_per_unit, corners, max_rows)
+}
+
+// The same, for a loop.
+pub fn GridOutline.closed(
+  take points: List<T>,
+  rule: Rule,
+  tolerance: F64,
+  steps_per_unit: Int,
+  corners: [Int] = [],
+  max_rows: Size = 4096,
+) -> GridOutline<T> fails OutlineError {
+  GridOutline.of_shape(:closed, points, rule, tolerance, steps_per_unit, corners, max_rows)
+}
+
+fn GridOutline.of_shape(
+  shape: Shape,
+  take points: List<T>,
+  rule: Rule,
+  tolerance: F64,
+  steps_per_unit: Int,
+  corners: [Int],
+  max_rows: Size,
+) -> GridOutline<T> fails OutlineError {
+  steps = Steps.of(steps_per_unit) else fail :bad_grid
+  gauge = Gauge { ..Gauge(points, point => point, tolerance), steps }
+  GridOutline { unrounded: Outline.of_shape(shape, points, gauge, rule, corners, max_rows) }
+}
+
+// Returns every sample, unless there are more than `max_samples`.
+pub fn GridOutline.all(self, max_samples: Size = 1_000_000) -> List<Sample<T>> fails OutlineError {
+  @round_all(@unrounded.all(max_samples))
+}
+
+// Returns the samples whose positions are from `from` up to but not including `to`, unless there
+// are more than `max_samples`. Only the points near those are looked at.
+pub fn GridOutline.portion(
+  self,
+  from: Int,
+  to: Int,
+  max_samples: Size = 1_000_000,
+) -> List<Sample<T>> fails OutlineError {
+  @round_all(@unrounded.portion(from, to, max_samples))
+}
+
+fn GridOutline.round_all(self, take samples: List<Sample<T>>) -> List<Sample<T>> {
+  for edit sample in samples { sample.value = @rounded(sample) }
+  samples
+}
+
+fn GridOutline.rounded(self, sample: Sample<T>) -> T {
+  (planner, part) = (@unrounded.planner, sample.value.coordinates())
+  is_corner = sample.influences is [only]
+    and sample.position == F64(only.point)
+    and planner.layout.is_corner(only.point)
+
+  // Adding zero leaves a corner where it is, and makes a negative zero plain.
+  T.from_coordinates(if is_corner { part + Point.zero() } else { planner.gauge.on_grid(part) })
+}
