@@ -3,10 +3,11 @@
 import vectors { Vec2 }
 import ./core/criterion { narrows_within }
 import ./core/curve { are_alike }
+import ./core/grid_outline { unrounded }
 import ./core/joining { Side }
 import ./core/outline { count_before, is_corner, planned_splits, point_count }
 import ./core/smoothness { is_full_search, is_proof }
-import ./subdivide { Curve, Outline, Rule }
+import ./subdivide { Curve, GridOutline, Outline, Rule }
 
 type Point = Vec2<F64>
 
@@ -380,5 +381,123 @@ fn outline_of(
     Outline.closed(copy points, rule, tolerance, corners, max_rows)
   } else {
     Outline.open(copy points, rule, tolerance, corners, max_rows)
+  }
+}
+
+// On a grid too, a portion succeeds whenever the whole does, and is the run of its samples whose
+// positions are in it.
+pub fn grid_portion_is_a_slice(
+  outline: GridOutline<Point>,
+  from: Int,
+  to: Int,
+  limit: Size,
+) -> ProofOnly<Bool> {
+  require 0 <= from <= to
+
+  claim result
+
+  spec count = point_count(unrounded(outline))
+  whole = outline.all(limit) catch _ { return proof_only(true) }
+  proof if to <= count { planned_splits(unrounded(outline), 0, from, to, limit) }
+  proof if to <= count { planned_splits(unrounded(outline), 0, to, count, limit) }
+
+  portion = outline.portion(from, to, limit) catch _ { return proof_only(to > count) }
+  spec start = count_before(unrounded(outline), from, limit)
+  spec end = start + portion.size
+  proof_only(
+    end <= whole.size and identical(portion, whole[start..end]) and every at in 0..whole.size {
+      (start <= at < end) == (F64(from) <= whole[at].position < F64(to))
+    }
+  )
+}
+
+// Rounding refuses no sample and drops none, and changes nothing but their values.
+pub fn rounding_keeps_every_sample(outline: GridOutline<Point>, limit: Size) -> ProofOnly<Bool> {
+  claim result
+
+  after = outline.all(limit) catch _ {
+    return proof_only(not (unrounded(outline).all(limit) returns _))
+  }
+
+  proof_only(
+    unrounded(outline).all(limit) returns before
+      and after.size == before.size <= limit
+      and every at in 0..after.size {
+        identical(after[at].position, before[at].position)
+          and identical(after[at].influences, before[at].influences)
+      }
+  )
+}
+
+// No grid moves an end or a marked corner.
+pub fn grid_corners_stay(
+  points: [Point],
+  is_closed: Bool,
+  rule: Rule,
+  tolerance: F64,
+  steps: Int,
+  corners: [Int],
+  max_rows: Size,
+  limit: Size,
+  point: Int,
+) -> ProofOnly<Bool> {
+  require 0 <= point < points.size, points[point].is_finite()
+  require corners.has(point) or (not is_closed and (point == 0 or point == points.size - 1))
+
+  claim result
+
+  outline = on_grid(points, is_closed, rule, tolerance, steps, corners, max_rows) catch _ {
+    return proof_only(true)
+  }
+
+  prove is_corner(unrounded(outline), point) and point < point_count(unrounded(outline))
+  whole = outline.all(limit) catch _ { return proof_only(true) }
+  spec at = count_before(unrounded(outline), point, limit)
+  prove unrounded(outline).all(limit) returns before
+    and at < before.size
+    and identical(before[at].value, points[point])
+  proof_only(
+    at < whole.size and whole[at].value == points[point] and whole[at].position == F64(point)
+  )
+}
+
+// An outline on a grid is made just when it has a step or more to a unit, and could be made with no
+// grid. Fewer steps get a reason of their own.
+pub fn grids_need_a_step(
+  points: [Point],
+  is_closed: Bool,
+  rule: Rule,
+  tolerance: F64,
+  steps: Int,
+  corners: [Int],
+  max_rows: Size,
+) -> ProofOnly<Bool> {
+  claim result
+
+  var is_allowed = true
+  _ = outline_of(points, is_closed, rule, tolerance, corners, max_rows) catch _ {
+    is_allowed = false
+  }
+
+  _ = on_grid(points, is_closed, rule, tolerance, steps, corners, max_rows) catch e {
+    return proof_only((e == :bad_grid) == (steps < 1) and (steps < 1 or not is_allowed))
+  }
+
+  proof_only(steps >= 1 and is_allowed)
+}
+
+fn on_grid(
+  points: [Point],
+  is_closed: Bool,
+  rule: Rule,
+  tolerance: F64,
+  steps: Int,
+  corners: [Int],
+  max_rows: Size,
+) -> GridOutline<Point> {
+  if is_closed {
+    GridOutline.closed(copy points, rule, tolerance, steps, corners, max_rows)
+  } else {
+    GridOutline.open(copy points, rule, tolerance, steps, corners, max_rows)
   }
 }

@@ -35,6 +35,9 @@ pub fn nearest_step(coordinate: F64, steps: Steps, is_f32: Bool) -> F64 {
 fn nearest_whole(numerator: i128, denominator: i128) -> i128 {
   require numerator >= 0, denominator > 0
 
+  // It's within a half, and a tie goes up.
+  claim -denominator < 2 * (result * denominator - numerator) <= denominator
+
   (2 * numerator + denominator) / (2 * denominator)
 }
 

@@ -5,7 +5,7 @@ import ./curve { Sample }
 import ./grid { Steps }
 import ./layout { Shape }
 import ./measure { Gauge, Roundable }
-import ./outline { Outline }
+import ./outline { Outline, is_corner, point_count }
 import ./patch { Point }
 import ./planner { OutlineError }
 import ./rule { Rule }
@@ -68,16 +68,36 @@ pub fn GridOutline.portion(
 }
 
 fn GridOutline.round_all(self, take samples: List<Sample<T>>) -> List<Sample<T>> {
+  claim result.size == (old samples).size
+  claim every at, sample in result {
+    identical(sample, Sample { ..(old samples)[at], value: @rounded((old samples)[at]) })
+  }
+
   for edit sample in samples { sample.value = @rounded(sample) }
   samples
 }
 
 fn GridOutline.rounded(self, sample: Sample<T>) -> T {
-  (planner, part) = (@unrounded.planner, sample.value.coordinates())
-  is_corner = sample.influences is [only]
+  T.from_coordinates(@rounded_part(sample, sample.value.coordinates()))
+}
+
+fn GridOutline.rounded_part(self, sample: Sample<T>, part: Point) -> Point {
+  claim if sample.influences is [only]
+      and 0 <= only.point < point_count(@unrounded)
+      and sample.position == F64(only.point)
+      and is_corner(@unrounded, only.point)
+      and part.is_finite() {
+    result == part
+  }
+
+  planner = @unrounded.planner
+  stays = sample.influences is [only]
     and sample.position == F64(only.point)
     and planner.layout.is_corner(only.point)
 
   // Adding zero leaves a corner where it is, and makes a negative zero plain.
-  T.from_coordinates(if is_corner { part + Point.zero() } else { planner.gauge.on_grid(part) })
+  if stays { part + Point.zero() } else { planner.gauge.on_grid(part) }
 }
+
+// The same samples, before they're rounded.
+pub spec fn unrounded<T: Roundable>(outline: GridOutline<T>) -> Outline<T> { outline.unrounded }
