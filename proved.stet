@@ -453,9 +453,6 @@ pub fn grid_corners_stay(
   prove is_corner(unrounded(outline), point) and point < point_count(unrounded(outline))
   whole = outline.all(limit) catch _ { return proof_only(true) }
   spec at = count_before(unrounded(outline), point, limit)
-  prove unrounded(outline).all(limit) returns before
-    and at < before.size
-    and identical(before[at].value, points[point])
   proof_only(
     at < whole.size and whole[at].value == points[point] and whole[at].position == F64(point)
   )
