@@ -1,7 +1,7 @@
 // What's promised of outlines, on generated rules and chains and at the limits of floats.
 
 import random { Rng }
-import subdivide { Fraction, Outline, Rule }
+import subdivide { Fraction, Outline, Rule, Sample }
 import vectors { Vec2, vec2 }
 import ./drawings { Drawing }
 import ./joining { convergent_rule }
@@ -184,4 +184,22 @@ test "the caller's limit bounds the search for both verdicts" {
   rule = Rule.parse("0 0 3/4 1/4; 1/4 0 -1/8 7/8; 1/8 3/8 0 1/2; 1/4 -1/8 0 7/8")
   expect Outline.open(values, rule, 1.0) fails :not_proved_to_join
   expect Outline.open(values, rule, 1.0, max_rows: 16_384).all().size >= 3
+}
+
+// These were recorded before there were grids. Only a change to what's sampled may alter them.
+test "with no grid, outlines are what they were, to the last bit" {
+  var count = 0, digest: u64 = 0
+  for seed in 0..60 {
+    var rng = random.new(u64(seed))
+    drawing = Drawing { ..small_drawing(edit rng), tolerance: [0.25, 0.01][seed % 2] }
+    for Sample { value, position, influences } in drawing.outline().all() {
+      count += 1
+      shares = influences.flat_map(share => [F64(share.point), share.weight].list())
+      for number in shares + [value.x, value.y, position] {
+        digest = (digest *% 1_000_003) +% number.bits()
+      }
+    }
+  }
+
+  expect count == 22209 and digest == 0xd8a08746453504f8
 }
