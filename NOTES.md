@@ -29,7 +29,7 @@
 - A loop's refined points start at its first original point, and the first isn't repeated at the end. A portion doesn't wrap around.
 - Influences are in order along the chain, and each point is listed once. A point with no weight is listed, with a weight of zero, if it lies between two that have some, even across a loop's seam. Otherwise it's left out, unless a small loop meets it twice and the two weights cancel.
 - A point with no weight is given to a user's own type to blend. It doesn't change a number, a vector or a color, even if it's infinite or NaN.
-- A refined value that comes from just one original is an exact copy of it, and lists only that one, even if its rule goes around a loop to meet it again.
+- A refined value that comes from just one original is an exact copy of it, before any grid, and lists only that one, even if its rule goes around a loop to meet it again.
 - Coordinates are added as F64s, and F32s are rounded once, at the end. A sum that's too large for its type becomes infinite, and isn't refused.
 - Colors mix in linear light, weighted by their opacity, and a channel that overshoots is clamped.
 - Rotations turn the short way from each original point to the next, whether or not it has any weight, and are blended as normalized quaternions. An exact half turn goes the way that its two quaternions' signs say. If they cancel exactly, the first is used.
@@ -42,4 +42,4 @@
 - If a portion could be refused for several reasons, it's given the first that's met, going along the chain. Rounding in the samples themselves is checked last.
 - A tie between two steps is judged on the float's exact value. The F64 that's written 0.35 is a little less than that, so it goes to three tenths.
 - On a grid, an end or a corner has no negative zero either. It gets a plain zero, which is the same place.
-- A grid is too coarse for a portion if rounding would move one of its samples, or the next one after it, by fifteen sixteenths of the tolerance. One that moves none by more than an eighth doesn't change which samples are chosen.
+- A grid is too coarse for a portion if rounding, to floats and then to the grid, would move one of its samples, or the next one after it, by fifteen sixteenths of the tolerance. One that moves none by more than an eighth doesn't change which samples are chosen.

@@ -121,6 +121,44 @@ An outline is never worse than you asked for. It fails with an `OutlineError` in
 
 A portion's cost doesn't grow with the chain's length, so make the outline once and keep it. A million samples take a second or two, and so does refusing more. Making an outline takes a few milliseconds for a small table. With ends or corners, that grows with the fourth power of the table's width, and reaches a second at a hundred columns.
 
+### On a grid
+A plotter or a cutter moves in whole steps. Ask for a `GridOutline`, and say how many steps there are to a unit. The grid passes through zero, and is the same on every axis.
+
+```stet
+import local/subdivide { GridOutline, Rule }
+import vectors { vec2 }
+
+fn main() {
+  square = [vec2(0.0, 0.0), vec2(8.0, 0.0), vec2(8.0, 8.0), vec2(0.0, 8.0)].list()
+  outline =
+    GridOutline.closed(square, Rule.cubic(), tolerance: 0.1, steps_per_unit: 40, corners: [0])
+  for sample in outline.portion(0, 1) {
+    Console.print("{sample.value.x}, {sample.value.y} at {sample.position}")
+  }
+}
+```
+```text
+0, 0 at 0
+1.975, 0.025 at 0.25
+3.825, 0.175 at 0.5
+5.45, 0.55 at 0.75
+6.1, 0.9 at 0.875
+```
+
+`GridOutline.open(points, rule, tolerance, steps_per_unit, corners, max_rows)` and `GridOutline.closed(…)` take numbers or vectors, which are the `Roundable` types. `all`, `portion` and the errors are as above. Outlines that are measured by a part have no grid, and nor do curves.
+
+Each coordinate goes to the nearest whole number of steps, as nearly as its type can hold that. An exact tie goes away from zero, and no zero is negative. A sample keeps the position and the influences of the refined point that it was rounded from, and samples that round to the same place are all kept. Two of an outline's promises come before the grid:
+
+- **Ends and corners stay where you put them,** even off the grid. If every sample has to be on it, put them on it.
+- **The tolerance includes the rounding,** so a grid may call for more samples. Rounding can move a sample by half the diagonal of a grid cell, which is 0.71 of a step in a plane. If that's at most nine tenths of your tolerance, the grid isn't too coarse, unless the tolerance is also near the floats' own precision. Otherwise it depends on where the samples fall.
+
+| When | Error | Why |
+|-|-|-|
+| It's made | `:bad_grid` | There's less than one step to a unit. |
+| Samples are asked for | `:grid_too_coarse` | Rounding a sample would use up nearly all of the tolerance, or more. |
+
+A grid leaves less of the tolerance for everything else, so `:too_fine` and `:too_many_samples` can come sooner. A million samples take about twice as long as with no grid. Refusing more takes up to five times as long, for a fractal.
+
 ## Values
 F32, F64, `vectors.Vec2`, `Vec3` and `Vec4`, `colors.Color`, and extra/space's `Quat` and `Pose` are all `Blendable`. So is your own type, once it has a weighted average:
 
@@ -165,6 +203,14 @@ For outlines, **the tolerance itself isn't proved,** and no claim says that an o
 - The whole outline has a sample on every edge, and no more samples than your limit.
 - `Outline.open` and `Outline.closed` succeed just when the tolerance is finite and above zero, the corners are points, and `examine(max_rows)` says that the rule converges, and that it joins if there's an end or a corner. Which error they give is only tested.
 
+On a grid, these are proved:
+
+- A portion has exactly the samples of the whole outline whose positions are in it, and succeeds whenever the whole does, under the same limit.
+- Each marked corner, and each end of an open chain, is in the whole outline with the same coordinates, if they're finite, and at its own position.
+- Once the whole outline's samples have been chosen and refined, rounding drops none and changes no position or influence. There are no more than your limit.
+- `GridOutline.open` and `GridOutline.closed` succeed just when there's at least one step to a unit and `Outline`'s would. They fail with `:bad_grid` just when there isn't.
+- The division that counts a coordinate's steps gives the nearest whole number. Getting there from a float, and back, is only tested, so **that a coordinate moves by at most half a step isn't proved.**
+
 ## What's only tested, or checked as it runs
 - The refined values and positions are compared with a model that applies the table pass by pass, on generated rules and chains. For F64s, that goes up to 24 points, and ten passes or 1,024 points to an edge. Beyond that, points on a cubic are tested to stay on it for up to 52 passes.
 - F32s, vectors, colors, rotations and poses are compared with the same model, part by part, on up to six points and three passes. The colors' sRGB curve comes from Stet's `colors`, in both the code and the model.
@@ -186,3 +232,10 @@ For outlines:
 - A portion fits a limit just when it has no more samples than that. Under the three built-in rules, it's refused for a point that isn't finite just when that point shapes it.
 - The nine well-known rules aren't refused, at tolerances down to a ten-thousandth on chains a few units wide, and a straight, even chain gets one sample for each point. Of 200 generated lopsided rules, 165 are outlined in at most 3,000 samples, and the rest are refused.
 - Values that are measured by a part are tested on a few examples.
+
+On a grid:
+
+- Rounded F64s and F32s are compared with exact arithmetic, on ties and beside them, for grids of up to 2^63 - 1 steps. Each is the nearest float to the nearest step, moves by at most half a step apart from its precision, and is never negative zero.
+- Samples are tested to be rounded from the points of curves that are made with passes, and the rounded outline to be within its tolerance, under nine well-known rules and generated lopsided ones. Those nine aren't refused when rounding can take nine tenths of the tolerance.
+- A fine grid just rounds the samples that there would be without it. Moving points beyond a corner changes no sample.
+- With no grid, sixty generated outlines have the same digest, taken over every bit, as they had before there were grids.
