@@ -183,33 +183,37 @@ Stroke is Blendable {
 Each value is blended once, straight from the originals, so a color isn't rounded again with every pass.
 
 ## What's proved
-These hold for calls that return. The ones about curves and outlines are proved for chains of `Vec2<F64>`, and the code is the same for other values. No claim says that a point other than a corner or an end can be refined, or what its value is. Those are only tested.
+These hold for calls that return, so they don't rule out a panic. The ones about curves and outlines are proved for chains of `Vec2<F64>`, and the code is the same for other values. On a loop with just one corner, it's only tested that no influence crosses it.
+
+For rules:
+
+- Every rule's rows sum to exactly one. `Rule.new` accepts every such table that has two or more rows of one length, and no other. Reading a table from text is only tested.
+- A rule is called convergent or smooth only if its differences pass the test exactly, for the curve and for each derivative that the verdict counts. That passing the test implies smoothness is a theorem from the literature, and isn't proved here.
+- Those two verdicts are as strong as the test can make them within `max_rows`, which is 4,096 unless you set it. The search always tries a single pass, and tries more only within that limit.
+- A rule is said to join just when it's proved to converge and passes a second exact test, within the same limit: on each side of a corner, the gaps between the nearest points have to narrow. That passing this test implies joining is argued in core/joining.stet, and isn't proved. That the test's gaps match those of real curves is only tested.
+- A higher limit never loses the verdict that a rule joins.
+
+For curves made with passes, **the refined values themselves aren't proved,** except at ends and corners. Nor are the other points' positions and weights, or that they won't be refused. These are proved:
 
 - A portion has exactly the samples that you'd get by refining everything and slicing. It can be refined whenever the whole can.
 - Each marked corner, and each end of an open chain, comes back unchanged at `index_of(point)`, under any rule and any number of passes. That says nothing about the points beside it.
-- Moving points that a sample doesn't list as influences leaves that sample the same, to the last bit.
-- No influence crosses a corner. On an open chain, a sample lists only points on its own side of each corner. On a loop, any two corners make two arcs, one of them across the seam, and a sample lists only points of its own arc. That says nothing about a loop with just one corner, which is only tested.
-- Every rule's rows sum to exactly one. `Rule.new` accepts every such table that has two or more rows of one length, and no other. Reading a table from text is only tested.
-- A rule is called convergent or smooth only if its differences pass the test exactly, for the curve and for each derivative that the verdict counts. That passing the test implies smoothness is a theorem from the literature, and isn't proved here.
-- A rule is said to join just when it's proved to converge and, on each side of a corner, the gaps between the nearest points narrow exactly, in a single pass or in some number that your limit allows. Those points are proved to take nothing from any further out. That passing this test implies joining is argued in core/joining.stet, and isn't proved. That the test's table of gaps matches real curves is only tested.
-- A higher limit never loses the verdict that a rule joins.
-- `examine()` gives the same answer as `examine(max_rows: 4096)`. It stops only when there's no next order of differences, or when that order doesn't shrink in a single pass or in any number that your limit allows. No evidence takes more passes than that.
+- Moving points that a sample doesn't list as influences leaves that sample the same, to the last bit. This doesn't carry over to outlines, where moving such a point can change which samples are chosen.
+- No influence crosses a corner. On an open chain, a sample lists only points on its own side of each corner. On a loop, any two corners make two arcs, and a sample lists only points of its own arc.
 
-For outlines, **the tolerance itself isn't proved,** and no claim says that an outline's samples won't be refused. These are proved:
+For outlines, **the tolerance itself isn't proved,** with or without a grid, and nor is it proved that samples won't be refused. The rules about samples assume that the whole outline can be made. So they leave out a portion of one that's refused as a whole, as for having too many samples. With no grid, these are proved:
 
 - A portion has exactly the samples of the whole outline whose positions are in it, to the last bit. It succeeds whenever the whole does, under the same limit.
-- Each marked corner, and each end of an open chain, is in the whole outline unchanged, at its own position, and lists only itself.
-- A sample between any two ends or corners lists only points between them, and any other sample lists none of those but the two themselves. That says nothing about a loop with just one corner, or about which samples are chosen.
-- The whole outline has a sample on every edge, and no more samples than your limit.
+- Each marked corner, and each end of an open chain, is in the outline unchanged, at its own position, and lists only itself.
+- No sample lists a point from across a corner. That such points can't change its value, or which samples are chosen, is only tested.
+- The outline has a sample on every edge, and no more samples than your limit.
 - `Outline.open` and `Outline.closed` succeed just when the tolerance is finite and above zero, the corners are points, and `examine(max_rows)` says that the rule converges, and that it joins if there's an end or a corner. Which error they give is only tested.
 
-On a grid, these are proved:
+On a grid, **it isn't proved that samples land on the grid, or that a coordinate moves by at most half a step.** Of that rounding, only one division of whole numbers is proved, and the rest is tested. These are proved:
 
 - A portion has exactly the samples of the whole outline whose positions are in it, and succeeds whenever the whole does, under the same limit.
-- Each marked corner, and each end of an open chain, is in the whole outline with the same coordinates, if they're finite, and at its own position.
-- Once the whole outline's samples have been chosen and refined, rounding drops none and changes no position or influence. There are no more than your limit.
-- `GridOutline.open` and `GridOutline.closed` succeed just when there's at least one step to a unit and `Outline`'s would. They fail with `:bad_grid` just when there isn't.
-- The division that counts a coordinate's steps gives the nearest whole number. Getting there from a float, and back, is only tested, so **that a coordinate moves by at most half a step isn't proved.**
+- Each marked corner, and each end of an open chain, is in the outline with the same coordinates, if they're finite, and at its own position.
+- Rounding keeps every sample that was chosen, with its position and influences, and there are no more than your limit. They may not be the samples that would be chosen with no grid.
+- `GridOutline.open` and `GridOutline.closed` succeed just when there's at least one step to a unit and `Outline`'s would. They fail with `:bad_grid` just when there's less than one step.
 
 ## What's only tested, or checked as it runs
 - The refined values and positions are compared with a model that applies the table pass by pass, on generated rules and chains. For F64s, that goes up to 24 points, and ten passes or 1,024 points to an edge. Beyond that, points on a cubic are tested to stay on it for up to 52 passes.
