@@ -22,3 +22,29 @@ Each of these follows README.md or NOTES.md, but could hurt a user. The first tw
 6. **A rule that isn't proved to join still gives a torn curve with passes.** Under `-3/4 7/8 3/4 1/8; -3/8 -1/8 9/8 3/8`, the open chain 0, 1, 2, 3 still jumps from 0 to -0.09 after 20 passes. Only `joining()` warns of it.
 
 NOTES.md also says that every refusal wins for an open chain of one point, but `:too_fine` doesn't. The one F32 1000000, at a tolerance of 0.01, is returned as it is. That answer is exact, so I'd change the note.
+
+## 2027-01-09, a second look after grids
+**Two bugs found.** Both are rare, and the second is small. No outline missed its tolerance.
+
+### Bugs
+1. **Chaikin's rule on a grid can be refused as too fine, on small, ordinary numbers.**
+   - Input: `GridOutline<F64>.open([2.8, 0.0, 1.1, 2.7], Rule.chaikin(), 0.56, 1).all()`.
+   - Right answer: an outline. Rounding takes at most 0.5, which is 0.893 of the tolerance. README.md says that a grid isn't too coarse up to nine tenths, and that the well-known rules aren't refused there. Such an outline exists: the eight samples that are given at a tolerance of 0.565 are within 0.47 of the curve.
+   - What it did: it failed with `:too_fine`, "the tolerance is too fine for the precision of the values or positions". README.md does say that a grid can bring that error sooner, but nothing here is near the floats' precision. With no grid, the same chain is outlined at 1e-9.
+   - It also fails for 3, 0, 1.1, 2.7, 4, whose ends are on the grid, and for 0.07, 0, 0.0275, 0.0675 at a tolerance of 0.014 and 40 steps. I saw it once in a plane too.
+   - At 0.56 and one step, on random tenths from 0 to 6, it refused 119 of 9.9 million edges. One such edge loses the whole outline. I saw it only under Chaikin's rule, and only where rounding can take 0.89 of the tolerance or more.
+2. **A point whose weights cancel exactly can still be listed, and change the value.** NOTES.md rules out both of these. It took a table that floats can't hold exactly, and I saw it in 24 of 138,000 samples under generated rules.
+   - Input: `Curve<F64>.open([0.0, 1.0], Rule.parse("1/3 1 -1/3; -1/3 1 1/3"), 2).at(2)`. By hand, its weights are exactly 0 and 1, so it should be an exact copy of point 1, and list only that. It gave 0.9999999999999999, and listed point 0 too, with a weight of 1.7e-16.
+   - Input: the open chain 0, 1, NaN, 3 under the smooth rule `11/27 17/27 -1/27; 4/27 22/27 1/27; 0 7/9 2/9`, with two passes, at index 6. By hand, its weights are 7/27, 20/27, 0 and 0, so it should be 20/27, and leave point 2 out. It gave NaN, and listed point 2 with a weight of 3.5e-18.
+
+### For the owner to decide
+- **A high `max_rows` makes an outline slow, even when its rule doesn't need it.** The open chain 2.8, 0, 1.1, 2.7 under the four-point rule, at a tolerance of 0.1, takes 3 ms by default. It takes 5 s at 2^22 rows, and 17 s and 5.6 GB at 2^24, for as many samples. README.md suggests a higher limit for a rule that's refused, so a program might set one for every rule.
+
+### What I tried
+All of it went through a separate project that added this package with `stet add`, and isn't committed.
+- Whether refusals are deserved, which the last review didn't tally for `:too_fine`: over 100 million edges on grids that take 0.7 to 0.9 of the tolerance, with many ties, repeated points and straight runs. Most were under Chaikin's rule, and the rest under nine others. Also 8,000 chains whose edges range from 1e-6 to 1e4, some near five million, of which none was refused.
+- A search that moves points to make an outline's error as large as it can, with 7 million tries under generated rules of two to five rows. I checked the 20 worst against my own model, at 300 passes, and the largest error was 0.94 of the tolerance. A curve of about 2^44 points an edge wrongly put five of them over, since their rules are so slow to settle.
+- Which points are listed, and their weights, against exact fractions, for 6,000 generated rules on open chains.
+- All 7,822 tables of two rows by three in quarters, or three rows by two in sixths, with weights from -3/4 to 3/2 or from -1/2 to 3/2. Mirroring one, or starting it at another row, kept its verdicts and its curve. Of those that join, 24 were too fine at a tolerance of 0.5, and none of them is called smooth.
+- Interpolating and Lanczos tables of up to 64 columns or 1,000 rows, each in under a second.
+- Portions at the far end of three million points, with a user's own type too. Loops of poses that make a full turn, with and without corners. README.md's three programs, whose output is as shown, and the demo.
