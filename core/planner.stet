@@ -43,6 +43,7 @@ pub type OutlineError =
   | too_fine
   | grid_too_coarse
   | too_many_samples(Int)
+  | nonlinear_part(Int)
 
 pub OutlineError is Shown {
   fn text(self) -> Text {
@@ -57,6 +58,8 @@ pub OutlineError is Shown {
       :too_fine => "the tolerance is too fine for the precision of the values or positions"
       :grid_too_coarse => "rounding to the grid would leave no room within the tolerance"
       :too_many_samples(limit) => "there would be more samples than max_samples, which is {limit}"
+      :nonlinear_part(edge) =>
+        "on the edge from point {edge}, the measured part doesn't blend as a plain number does"
     }
   }
 }
