@@ -1,7 +1,11 @@
 // Outlines that are measured by a part, which has to blend as the whole values do.
 
 import colors { Color }
+import random
 import subdivide { Outline, OutlineError, Rule }
+import vectors { Vec2, Vec3, vec2 }
+import ./drawings { Drawing }
+import ./tolerance { small_drawing }
 
 fn by_red(reds: [u8], tolerance: F64, corners: [Int] = []) -> Outline<Color> {
   tints = reds.map(red => colors.rgb(red, 0, 0))
@@ -34,4 +38,72 @@ test "F32s that are measured as F64s are refused where their own rounding shows"
   expect Outline.open_by(far, x => x, Rule.cubic(), 0.001).all() fails :too_fine
   expect Outline.open_by(far, x => F64(x), Rule.cubic(), 1.0).all().map(it => it.position)
     == [0.0, 1.0, 1.5, 2.0, 3.0]
+}
+
+type Point = Vec2<F64>
+
+// Where z goes between zero and `height`, one of the two blends is off by 10/27 of `height` cubed,
+// and the other by 8/27.
+fn bent(value: Vec3<F64>) -> Point { value.xy() + vec2(0.6, 0.8) * value.z.powi(3) }
+
+// Lists the points that shape an edge's portion, by seeing which ones can spoil it. They're counted
+// on from the edge, as if a loop were unrolled.
+fn shaping(drawing: Drawing<Point>, edge: Int) -> List<Int> {
+  count = drawing.points.size
+  size = if drawing.is_closed { 16.round_up(count) } else { count }
+  corners = List.filled_by(size, at => at).filter(at => drawing.corners.has(at % count))
+  near = List.filled_by(13, at => edge - 6 + at)
+  near.filter(point => drawing.is_closed or 0 <= point < count).filter(point => {
+    var points = List.filled(size, Point.zero())
+    points[point.floor_mod(size)].x = F64.nan()
+    _ = Drawing { ..drawing, points, corners }.outline()
+        .portion(edge, edge + 1) catch :not_finite(_) {
+      return true
+    }
+
+    false
+  })
+}
+
+test "a portion is refused just when an edge that shapes it fails the check" (seed: u64) {
+  var rng = random.new(seed)
+  drawing = small_drawing(edit rng)
+  Drawing { points, is_closed, rule, tolerance, corners } = drawing
+  off = [0.12, 0.13, 0.13, 2.0][rng.below(4)]
+  height = (2.7 * off * tolerance).cbrt()
+  values = points.map(point => Vec3.of(point, if rng.chance(0.2) { height } else { 0.0 }))
+  outline = if is_closed {
+    Outline.closed_by(values, bent, rule, tolerance, corners)
+  } else {
+    Outline.open_by(values, bent, rule, tolerance, corners)
+  }
+
+  edge = rng.below(points.size)
+  run = shaping(drawing, edge).map(point => point.floor_mod(points.size))
+  failing = List
+    .filled_by(run.size - 1, at => (run[at], run[at + 1]))
+    .first_where(((from, to)) => off > 0.125 and values[from].z != values[to].z)
+  if failing is some((from, _)) {
+    expect outline.portion(edge, edge + 1) fails :nonlinear_part(from)
+    expect outline.all() fails :nonlinear_part(_)
+  } else {
+    alone = Drawing { ..drawing, points: values.map(bent) }.outline()
+    expect outline.portion(edge, edge + 1).map(it => it.position)
+      == alone.portion(edge, edge + 1).map(it => it.position)
+  }
+}
+
+test "a blend that can't be measured fails the check" {
+  outline = Outline<F64>.open_by([-1.0, 1.0], x => (x.abs() - 0.5).sqrt(), Rule.cubic(), 1e9)
+  expect outline.all() fails :nonlinear_part(0)
+}
+
+test "any other reason wins, even if it's further along the chain" {
+  outline =
+    Outline<F64>.open_by([0.0, 1.0, 1.0, 1e9, F64.nan()], x => x * x, Rule.cubic(), 0.1, [1, 2, 3])
+  expect outline.portion(0, 2) fails :nonlinear_part(0)
+  expect outline.portion(0, 2, max_samples: 1) fails :too_many_samples(1)
+  expect outline.portion(0, 3) fails :too_fine
+  expect outline.portion(3, 4) fails :not_finite(4)
+  expect outline.portion(0, 6) fails :no_such_portion(0, 6)
 }
