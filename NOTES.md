@@ -17,6 +17,7 @@
 10. In an outline too, my corners and ends stay exactly where I put them. Nothing reaches across a corner, not even to change which samples are chosen.
 11. A coordinate that's rounded to my grid is never more than half a step from the one that it was rounded from, apart from its float's own precision.
 12. If I give no grid, my outline is exactly what it was before there were grids.
+13. If my measured part fails the check on an edge, I get no samples that the edge helps to shape.
 
 ## Other rules
 - Smooth means at least one continuous derivative. A rule that's only proved to converge, as a fractal's may be, has its smoothness undecided.
@@ -37,9 +38,10 @@
 - An open chain of one point is outlined as that point, but every refusal wins over that, including the one for a rule that isn't proved to join.
 - An empty chain has an empty outline. It has no ends, so its rule needn't join, but it has to converge, and the tolerance and any grid have to be valid. An empty portion is never refused for its points.
 - A portion of an outline depends on every point within its rule's reach, up to the nearest corners, even one that happens to have no weight there. Beside a corner, a lopsided rule's longer reach counts on both sides.
+- An edge helps to shape a portion if both of its points are within that reach. A loop of one point has an edge from that point to itself. A blend whose measured part is NaN fails the check.
 - A tolerance is too fine for a portion if it's under four times the floats' epsilon times the largest coordinate within reach, so about 0.48 for F32s near a million. It's also too fine if a measured value would overflow, or if rounding would move one by an eighth of the tolerance.
 - A rule whose gaps shrink by less than a billionth, in as many passes as can be searched, is too fine at any tolerance.
-- If a portion could be refused for several reasons, it's given the first that's met, going along the chain. Rounding in the samples themselves is checked last.
+- If a portion could be refused for several reasons, it's given the first that's met, going along the chain. Rounding in the samples themselves is checked after those, and the measured part last.
 - A tie between two steps is judged on the float's exact value. The F64 that's written 0.35 is a little less than that, so it goes to three tenths.
 - On a grid, an end or a corner has no negative zero either. It gets a plain zero, which is the same place.
 - A grid is too coarse for a portion if rounding, to floats and then to the grid, would move one of its samples, or the next one after it, by fifteen sixteenths of the tolerance. One that moves none by more than an eighth doesn't change which samples are chosen.

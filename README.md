@@ -100,7 +100,7 @@ The *finished curve* is what the passes converge to. Go straight, at a steady pa
 | Call | What it does |
 |-|-|
 | `Outline.open(points, rule, tolerance, corners, max_rows)`, `Outline.closed(…)` | Examines the rule, and measures a chain of numbers or vectors, which are the `Measurable` types. `corners` is optional, and so is `max_rows`, which is as for `examine`. No samples are chosen yet. |
-| `Outline.open_by(points, part, rule, …)`, `Outline.closed_by(…)` | Does the same for any values, given the number or vector to measure in each original, as in `pose => pose.at`. The samples hold whole values, at the positions that those parts alone would give. The tolerance is only for a blend of those parts, so choose one that your values blend as they would a plain number. |
+| `Outline.open_by(points, part, rule, …)`, `Outline.closed_by(…)` | Does the same for any values, given the number or vector to measure in each original, as in `pose => pose.at`. The samples hold whole values, at the positions that those parts alone would give. Choose a part that your values blend as they would a plain number. That's checked, as described below. |
 | `all(max_samples)` | Returns every sample. `max_samples` is a million unless you set it. |
 | `portion(from, to, max_samples)` | Returns those whose positions are from `from` up to but not including `to`. Unlike a curve's, these count original points, from 0 to the number of them. |
 
@@ -118,6 +118,9 @@ An outline is never worse than you asked for. It fails with an `OutlineError` in
 | | `:not_finite(point)` | That point shapes the part that you asked for, and has a measured coordinate that's infinite or NaN. |
 | | `:too_fine` | The tolerance is within a few steps of the values' floats, or of what rounding may add over the passes. Or the positions are too coarse, as for a rule so slow to settle that no curve has passes enough. |
 | | `:too_many_samples(limit)` | There would be more than `max_samples`. |
+| | `:nonlinear_part(edge)` | The edge from that point to the next shapes the portion, and your measured part fails the check on it. Any other reason wins over this one. |
+
+**A measured part is checked on every edge.** The edge's two whole values are blended a third of the way along, and two thirds, and each blend is measured. If either is more than an eighth of the tolerance from the same blend of the two measured parts, every portion that the edge helps to shape is refused, and no other. That catches black to red measured by its red channel, since colors mix in linear light, and F32s measured as F64s at a tolerance finer than they can hold. **A part can pass this check and still stray,** since only two blends of each edge are tried. The tolerance is only promised for a blend of the parts.
 
 A portion's cost doesn't grow with the chain's length, so make the outline once and keep it. A million samples take a second or two, and so does refusing more. Making an outline takes a few milliseconds for a small table. With ends or corners, that grows with the fourth power of the table's width, and reaches a second at a hundred columns.
 
@@ -235,7 +238,7 @@ For outlines:
 - Moving points beyond a corner, even to NaN, changes no sample and no choice of samples.
 - A portion fits a limit just when it has no more samples than that. Under the three built-in rules, it's refused for a point that isn't finite just when that point shapes it.
 - The nine well-known rules aren't refused, at tolerances down to a ten-thousandth on chains a few units wide, and a straight, even chain gets one sample for each point. Of 200 generated lopsided rules, 165 are outlined in at most 3,000 samples, and the rest are refused.
-- Values that are measured by a part are tested on a few examples.
+- On generated rules and chains, a portion is refused for its measured part just when an edge that shapes it fails the check, and otherwise has the positions that the parts alone would give. Colors, poses and F32s are tested on a few examples.
 
 On a grid:
 

@@ -47,7 +47,7 @@ fn GridOutline.of_shape(
   max_rows: Size,
 ) -> GridOutline<T> fails OutlineError {
   steps = Steps.of(steps_per_unit) else fail :bad_grid
-  gauge = Gauge { ..Gauge(points, point => point, tolerance), steps }
+  gauge = Gauge { ..Gauge(points, tolerance), steps }
   GridOutline { unrounded: Outline.of_shape(shape, points, gauge, rule, corners, max_rows) }
 }
 

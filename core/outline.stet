@@ -23,7 +23,8 @@ pub fn Outline.open<T: Measurable>(
   corners: [Int] = [],
   max_rows: Size = 4096,
 ) -> Outline<T> fails OutlineError {
-  Outline.open_by(points, point => point, rule, tolerance, corners, max_rows)
+  gauge = Gauge(points, tolerance)
+  Outline.of_shape(:open, points, gauge, rule, corners, max_rows)
 }
 
 // Outlines a loop, in which the last point is followed by the first.
@@ -34,11 +35,13 @@ pub fn Outline.closed<T: Measurable>(
   corners: [Int] = [],
   max_rows: Size = 4096,
 ) -> Outline<T> fails OutlineError {
-  Outline.closed_by(points, point => point, rule, tolerance, corners, max_rows)
+  gauge = Gauge(points, tolerance)
+  Outline.of_shape(:closed, points, gauge, rule, corners, max_rows)
 }
 
 // Outlines a chain of any values, given the number or vector to measure in each. The samples hold
-// whole values, at the positions that a chain of those parts alone would give.
+// whole values, at the positions that a chain of those parts alone would give. A portion is
+// refused if, on an edge that shapes it, the part is seen not to blend as a plain number does.
 pub fn Outline.open_by<T: Blendable, Part: Measurable>(
   take points: List<T>,
   part: fn(T) -> Part,
@@ -47,7 +50,7 @@ pub fn Outline.open_by<T: Blendable, Part: Measurable>(
   corners: [Int] = [],
   max_rows: Size = 4096,
 ) -> Outline<T> fails OutlineError {
-  gauge = Gauge(points, part, tolerance)
+  gauge = Gauge.by_part(:open, points, part, tolerance)
   Outline.of_shape(:open, points, gauge, rule, corners, max_rows)
 }
 
@@ -60,7 +63,7 @@ pub fn Outline.closed_by<T: Blendable, Part: Measurable>(
   corners: [Int] = [],
   max_rows: Size = 4096,
 ) -> Outline<T> fails OutlineError {
-  gauge = Gauge(points, part, tolerance)
+  gauge = Gauge.by_part(:closed, points, part, tolerance)
   Outline.of_shape(:closed, points, gauge, rule, corners, max_rows)
 }
 
@@ -116,13 +119,21 @@ pub fn Outline.portion(self, from: Int, to: Int, max_samples: Size = 1_000_000) 
   claim succeeds
     == (0 <= from <= to <= @points.size
       and @has_plan(from, to, max_samples)
-      and @can_refine(@planned(from, to, max_samples)))
+      and @can_refine(@planned(from, to, max_samples))
+      and every edge in from..to { @nonlinear_edge_near(edge) is none })
   claim if succeeds { @are_refined(@planned(from, to, max_samples), result) }
 
   if not (0 <= from <= to <= @points.size) { fail :no_such_portion(from, to) }
 
   // Choosing is cheaper than refining, so it's all done first, and a refusal comes sooner.
-  @refine_all(@plan(from, to, max_samples))
+  samples = @refine_all(@plan(from, to, max_samples))
+
+  // This comes last, since every other reason wins over it.
+  for edge in from..to {
+    if @nonlinear_edge_near(edge) is some(found) { fail :nonlinear_part(found) }
+  }
+
+  samples
 }
 
 fn Outline.plan(self, from: Int, to: Int, limit: Size) -> List<Knot> fails OutlineError {
@@ -144,8 +155,15 @@ fn Outline.plan(self, from: Int, to: Int, limit: Size) -> List<Knot> fails Outli
 }
 
 fn Outline.knots(self, edge: Int, limit: Size) -> List<Knot> fails OutlineError {
-  @planner.knots(edge, @shape == :open and edge == @points.size - 1, limit)
+  @planner.knots(edge, @is_last(edge), limit)
 }
+
+fn Outline.nonlinear_edge_near(self, edge: Int) -> Int? {
+  if @is_last(edge) { none } else { @planner.nonlinear_edge_near(edge) }
+}
+
+// An open chain's last point has a sample, but no edge starts there.
+fn Outline.is_last(self, point: Int) -> Bool { @shape == :open and point == @points.size - 1 }
 
 fn Outline.refine_all(self, knots: [Knot]) -> List<Sample<T>> fails OutlineError {
   claim succeeds == @can_refine(knots)

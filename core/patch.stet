@@ -46,7 +46,7 @@ pub data Stretch { passes: Int, from: Int, to: Int, start: Int?, end: Int? }
 
 // Returns the first and last places that the stretch depends on. A point past a corner is an image,
 // so the point that it mirrors counts too.
-fn Stretch.reach(self, mask: Mask) -> (Int, Int) {
+pub fn Stretch.reach(self, mask: Mask) -> (Int, Int) {
   (first, last) = (@from - mask.behind, @to + mask.ahead)
   (
     if @end is some(end) { min(first, 2 * end - last) } else { first },

@@ -157,16 +157,8 @@ fn Planner.first_knot(self, edge: Int, span: Span?) -> End fails OutlineError {
 
 // Returns the patch for so many places from an edge's start, before any pass.
 fn Planner.originals(self, edge: Int, length: Int, span: Span?) -> Patch fails OutlineError {
-  stretch = Stretch {
-    passes: 0,
-    from: 2 * edge,
-    to: 2 * edge + length,
-    start: span.map(ends => 2 * ends.from),
-    end: span.map(ends => 2 * ends.to),
-  }
-
   var spacing = 0.0
-  patch = Patch(@mask, stretch, 0, place => {
+  patch = Patch(@mask, stretch_from(edge, length, span), 0, place => {
     part = @part_at(place / 2)
     spacing = max(spacing, @gauge.spacing_at(part))
     @gauge.seen_from(edge, part)
@@ -174,6 +166,34 @@ fn Planner.originals(self, edge: Int, length: Int, span: Span?) -> Patch fails O
 
   if spacing / 2.0 > value_share { fail :too_fine }
   patch
+}
+
+fn stretch_from(edge: Int, length: Int, span: Span?) -> Stretch {
+  Stretch {
+    passes: 0,
+    from: 2 * edge,
+    to: 2 * edge + length,
+    start: span.map(ends => 2 * ends.from),
+    end: span.map(ends => 2 * ends.to),
+  }
+}
+
+// Returns the first nonlinear edge among the originals that `knots` looks at for this one. Those
+// include the ones for the next edge's first knot, which may lie half a step into that edge.
+pub fn Planner.nonlinear_edge_near(self, edge: Int) -> Int? {
+  if @gauge.nonlinear_edges.is_empty() { return none }
+
+  span = @layout.span_of(edge)
+  overhang = if span?.to == edge + 1 { 0 } else { @mask.parity() }
+  (low, high) = stretch_from(edge, 2 + overhang, span).reach(@mask)
+  var from = low.ceil_div(2), to = high.floor_div(2)
+  if span is some(ends) { (from, to) = (max(from, ends.from), min(to, ends.to)) }
+  for near in from..to {
+    wrapped = near.floor_mod(@gauge.parts.size)
+    if @gauge.nonlinear_edges.has(wrapped) { return wrapped }
+  }
+
+  none
 }
 
 fn Planner.part_at(self, point: Int) -> Point fails OutlineError {

@@ -51,11 +51,12 @@ test "poses are sampled where their places would be, and keep their headings" {
   expect samples.all(sample => drawing.has_refined_point(sample))
 }
 
-test "a part is measured in the originals alone, and with its own precision" {
-  tints = [colors.rgb(0, 9, 0), colors.rgb(255, 0, 0), colors.rgb(40, 0, 200)].list()
-  samples = Outline.open_by(tints, tint => F64(tint.red()), Rule.cubic(), 0.01).all()
+// Between these opacities, each blend that's checked is a whole number.
+test "samples are chosen by the originals' parts alone, and with their own precision" {
+  tints = [0, 255, 42].map(alpha => colors.rgb(40, 0, 200).with_alpha(u8(alpha)))
+  samples = Outline.open_by(tints, tint => F64(tint.alpha()), Rule.cubic(), 0.01).all()
   expect positions(samples)
-    == positions(Outline<F64>.open([0.0, 255.0, 40.0], Rule.cubic(), 0.01).all())
+    == positions(Outline<F64>.open([0.0, 255.0, 42.0], Rule.cubic(), 0.01).all())
   expect Outline.open_by(tints, tint => F32(tint.red()), Rule.cubic(), 1e-6).all() fails :too_fine
 }
 
