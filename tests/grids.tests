@@ -125,3 +125,18 @@ test "a point that isn't finite, or a curve that overflows, is refused as it is 
   expect GridOutline<F32>.open([0.0, most, most, 0.0], Rule.four_point(), 1e36, 40)
     .all() fails :too_fine
 }
+
+fn level_chain(y: F64) -> List<Point> { [0.0, 1.0, 5.0, 6.0, 12.0, 13.0].map(x => vec2(x, y)) }
+
+test "a level line that's all but halfway between two steps stays level" {
+  rule = each(Rule.chaikin(), Rule.cubic(), Rule.four_point())
+  (y, tolerance, steps, between) = each((0.35, 0.1, 10, 0.3), (1.5875, 0.05, 40, 1.575))
+  heights = GridOutline.open(level_chain(y), rule, tolerance, steps).all().map(it => it.value.y)
+  expect heights == [y].list() + List.filled(heights.size - 2, between) + [y]
+}
+
+test "a level stretch of a loop stays level" {
+  bottom = [0.0, 7.0, 11.0, 30.0, 37.0].map(x => vec2(x, 1.5875))
+  outline = GridOutline.closed(bottom + [vec2(37.0, 20.0), vec2(0.0, 20.0)], Rule.cubic(), 0.05, 40)
+  expect outline.portion(1, 3).all(sample => sample.value.y == 1.575)
+}
