@@ -2,7 +2,8 @@
 
 import random { Rng }
 import subdivide { Roundable, Sample }
-import vectors { Vec2, vec2, vec4 }
+import vectors { Vec2, Vec4, vec2, vec4 }
+import ../core/grid { nearest_step }
 import ./drawings { Drawing }
 import ./joining { convergent_rule }
 import ./samples { Known }
@@ -146,4 +147,37 @@ test "on a grid, moving the points beyond two corners changes nothing between th
   }
 
   expect moved.on_grid(4).portion(from, to) == drawing.on_grid(4).portion(from, to)
+}
+
+fn tie(edit rng: Rng, steps: Int) -> F64 { (F64(rng.between(-9, 9)) + 0.5) / F64(steps) }
+
+// Each axis is mostly level at a tie, where the last bit of a sum decides which way it rounds.
+test "a coordinate that a sample's originals share is rounded as it stands" (
+  known: Known,
+  seed: u64,
+) {
+  var rng = random.new(seed)
+  (steps, is_known) = (rng.between(1, 50), rng.chance(0.7))
+  rule = if is_known { known.rule() } else { convergent_rule(edit rng) }
+  Drawing { points, is_closed, corners, .. } = drawing_of(copy rule, edit rng, 1.0)
+  level = Vec4<F64>.zero().map(_ => tie(edit rng, steps))
+  values = points.map(_ => level.map(it => if rng.chance(0.8) { it } else { tie(edit rng, steps) }))
+  tolerance = tolerance_for(0.5, steps, 4)
+  drawing = Drawing { points: values, is_closed, rule, tolerance, corners }
+  samples = drawing.on_grid(steps).all(max_samples: 3000) catch :too_fine | :too_many_samples(_) {
+    expect not is_known
+    return
+  }
+
+  for sample in samples.filter(it => not drawing.is_fixed_at(it.position)) {
+    weighty = sample.influences.filter(share => share.weight != 0.0)
+    for axis in 0..4 {
+      sources = weighty.map(share => values[share.point].component(axis))
+      if sources.all(it => it == sources[0]) {
+        expect sample.value.component(axis) == nearest_step(sources[0], steps, false)
+      }
+    }
+  }
+
+  expect drawing.worst_error(samples, edit rng) <= 1.0
 }
