@@ -18,6 +18,7 @@
 11. A coordinate that's rounded to my grid is never more than half a step from the one that it was rounded from, apart from its float's own precision.
 12. If I give no grid, my outline is exactly what it was before there were grids.
 13. If my measured part fails the check on an edge, I get no samples that the edge helps to shape.
+14. A level stretch stays level on a grid, apart from its ends and corners.
 
 ## Other rules
 - Smooth means at least one continuous derivative. A rule that's only proved to converge, as a fractal's may be, has its smoothness undecided.

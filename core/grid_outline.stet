@@ -96,7 +96,7 @@ fn GridOutline.rounded_part(self, sample: Sample<T>, part: Point) -> Point {
     and planner.layout.is_corner(only.point)
 
   // Adding zero leaves a corner where it is, and makes a negative zero plain.
-  if stays { part + Point.zero() } else { planner.gauge.on_grid(part) }
+  if stays { part + Point.zero() } else { planner.gauge.on_grid(part, sample.influences) }
 }
 
 // The same samples, before they're rounded.

@@ -4,7 +4,8 @@ import vectors { Vec2, Vec3, Vec4, vec2, vec3, vec4 }
 import ./blend { Blendable }
 import ./grid { Steps, nearest_step }
 import ./layout { Shape }
-import ./patch { Point }
+import ./patch { Point, by_axis }
+import ./stencil { Influence }
 
 // How far the part of a blend may be from the same blend of the parts, in tolerances.
 const most_nonlinearity = 0.125
@@ -123,10 +124,25 @@ pub fn Gauge.rounded(self, part: Point) -> Point {
   if @is_f32 { part.to_f32().to_f64() } else { part }
 }
 
-// Rounds a finite part to the grid, if there is one.
-pub fn Gauge.on_grid(self, part: Point) -> Point {
+// Rounds a finite blend of these influences to the grid, if there is one.
+pub fn Gauge.on_grid(self, part: Point, influences: [Influence]) -> Point {
   steps = @steps else return part
-  part.map(coordinate => nearest_step(coordinate, steps, @is_f32))
+  by_axis(axis => {
+    coordinate = (@shared_coordinate(influences, axis) else part.component(axis))
+    nearest_step(coordinate, steps, @is_f32)
+  })
+}
+
+// Returns the coordinate that every point with weight has, if there is one. Their blend may be off
+// in its last bits, which beside a tie would send a level line now to one step and now to the next.
+fn Gauge.shared_coordinate(self, influences: [Influence], axis: Int) -> F64? {
+  first = try influences.first_where(share => share.weight != 0.0)
+  coordinate = @parts[first.point].component(axis)
+  is_shared = influences.all(share => {
+    share.weight == 0.0 or @parts[share.point].component(axis) == coordinate
+  })
+
+  if is_shared { coordinate } else { none }
 }
 
 // How far apart the floats may be near a part, in tolerances.

@@ -2,13 +2,17 @@
 // curve there. A stencil follows one point back to the originals, but this goes forward, which is
 // much cheaper for looking at the whole of a stretch. Places are as in stencil.stet.
 
-import vectors { Vec4 }
+import vectors { Vec4, vec4 }
 import ./fraction { Fraction }
 import ./rule { Rule }
 import ./stencil
 
 // A number or a vector, padded with zeros.
 pub type Point = Vec4<F64>
+
+pub fn by_axis(coordinate: fn(Int) -> F64) -> Point {
+  vec4(coordinate(0), coordinate(1), coordinate(2), coordinate(3))
+}
 
 // What one old point gives to the new ones, from the first that gets any weight to the last. If
 // it's at place `p`, that first one is at `arity * p + offset`.

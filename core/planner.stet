@@ -10,7 +10,7 @@
 // A grid moves each sample off its knot. Between two samples, that moves the outline by no more
 // than it moves the further of them, so their chord is planned that much closer to the curve.
 
-import ./curve { blended, position_of }
+import ./curve { Sample, blended, position_of }
 import ./layout { Layout }
 import ./margins { Distance, Line, Margins, setting }
 import ./measure { Gauge }
@@ -111,11 +111,12 @@ pub fn Planner.trace(self, knot: Knot) -> List<Influence>? {
   @stencil.trace(knot.place, knot.passes, @layout.span_of(knot.edge))
 }
 
-// Returns the measured part of a knot's sample, unless rounding takes it further from the plan than
-// the tolerance has room for.
-pub fn Planner.part_of(self, knot: Knot, traced: List<Influence>) -> Point? {
-  part = @gauge.rounded((try blended(@gauge.parts, traced, @position(knot))).value)
-  if @off_plan(knot, part) <= value_share { part } else { none }
+// Returns a knot's sample of the measured parts, unless rounding takes it further from the plan
+// than the tolerance has room for.
+pub fn Planner.part_of(self, knot: Knot, traced: List<Influence>) -> Sample<Point>? {
+  var part = try blended(@gauge.parts, traced, @position(knot))
+  part.value = @gauge.rounded(part.value)
+  if @off_plan(knot, part.value) <= value_share { part } else { none }
 }
 
 fn Planner.off_plan(self, knot: Knot, part: Point) -> F64 {
@@ -235,7 +236,7 @@ fn Planner.room_beside(self, knot: Knot) -> F64 {
   if @gauge.steps is none { return chord_share }
   traced = @trace(knot) else return chord_share
   part = @part_of(knot, traced) else return chord_share
-  chord_share - max(@off_plan(knot, @gauge.on_grid(part)) - value_share, 0.0)
+  chord_share - max(@off_plan(knot, @gauge.on_grid(part.value, part.influences)) - value_share, 0.0)
 }
 
 // Adds the knots that are needed between the chord's own, which are at the two ends of the patch.
