@@ -1,7 +1,9 @@
 // Outlines on a grid, whose samples were worked out beforehand.
 
+import random
 import subdivide { Blendable, Curve, GridOutline, Outline, Rule, Sample }
 import vectors { Vec2, vec2, vec3, vec4 }
+import ./drawings { Drawing }
 
 type Point = Vec2<F64>
 
@@ -139,4 +141,27 @@ test "a level stretch of a loop stays level" {
   bottom = [0.0, 7.0, 11.0, 30.0, 37.0].map(x => vec2(x, 1.5875))
   outline = GridOutline.closed(bottom + [vec2(37.0, 20.0), vec2(0.0, 20.0)], Rule.cubic(), 0.05, 40)
   expect outline.portion(1, 3).all(sample => sample.value.y == 1.575)
+}
+
+test "Chaikin's rule isn't too fine where rounding can take almost nine tenths of the tolerance" {
+  (points, tolerance, steps) = each(
+    ([2.8, 0.0, 1.1, 2.7].list(), 0.56, 1),
+    ([3.0, 0.0, 1.1, 2.7, 4.0].list(), 0.56, 1),
+    ([0.07, 0.0, 0.0275, 0.0675].list(), 0.014, 40),
+  )
+
+  var rng = random.new(1)
+  drawing = Drawing<F64> { points, is_closed: false, rule: Rule.chaikin(), tolerance }
+  samples = drawing.on_grid(steps).all()
+  (found, last) = (values(samples), samples.size - 1)
+  expect found[0] == points[0] and found[last] == points[points.size - 1]
+  expect found[1..last].all(it => it == (it * F64(steps)).round() / F64(steps))
+  expect drawing.worst_error(samples, edit rng) <= 1.0
+}
+
+test "the first of those outlines follows the finished curve" {
+  points: List<F64> = [2.8, 0.0, 1.1, 2.7]
+  drawing = Drawing { points, is_closed: false, rule: Rule.chaikin(), tolerance: 0.56 }
+  (position, value) = each((1.0, 0.4875), (1.5, 0.55), (2.0, 1.1625))
+  expect (drawing.reading(drawing.on_grid(1).all(), position).x - value).abs() <= 0.56
 }
