@@ -45,4 +45,4 @@
 - If a portion could be refused for several reasons, it's given the first that's met, going along the chain. Rounding in the samples themselves is checked after those, and the measured part last.
 - A tie between two steps is judged on the float's exact value. The F64 that's written 0.35 is a little less than that, so it goes to three tenths.
 - On a grid, an end or a corner has no negative zero either. It gets a plain zero, which is the same place.
-- A grid is too coarse for a portion if rounding, to floats and then to the grid, would move one of its samples, or the next one after it, by fifteen sixteenths of the tolerance. One that moves none by more than an eighth doesn't change which samples are chosen.
+- A grid is too coarse for a portion if rounding, to floats and then to the grid, would move one of its samples, or the next one after it, by fifteen sixteenths of the tolerance. One that can't move any point by more than an eighth doesn't change which samples are chosen.

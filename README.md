@@ -153,7 +153,7 @@ fn main() {
 Each coordinate goes to the nearest whole number of steps, as nearly as its type can hold that. An exact tie goes away from zero, and no zero is negative. If all the originals that have weight in a sample share a coordinate, it's that one that's rounded, so a level stretch stays level, apart from its ends and corners. A sample keeps the position and the influences of the refined point that it was rounded from, and samples that round to the same place are all kept. Two of an outline's promises come before the grid:
 
 - **Ends and corners stay where you put them,** even off the grid. If every sample has to be on it, put them on it.
-- **The tolerance includes the rounding,** so a grid may call for more samples. Rounding can move a sample by half the diagonal of a grid cell, which is 0.71 of a step in a plane. If that's at most nine tenths of your tolerance, the grid isn't too coarse, unless the tolerance is also near the floats' own precision. Otherwise it depends on where the samples fall.
+- **The tolerance includes the rounding,** so a grid may call for more samples. Rounding can move a sample by half the diagonal of a grid cell, which is 0.71 of a step in a plane. If that's at most nine tenths of your tolerance, the well-known rules give an outline, unless the floats' own precision or `max_samples` is in the way. Otherwise it depends on where the samples fall.
 
 | When | Error | Why |
 |-|-|-|
@@ -243,7 +243,7 @@ For outlines:
 On a grid:
 
 - Rounded F64s and F32s are compared with exact arithmetic, on ties and beside them, for grids of up to 2^63 - 1 steps. Each is the nearest float to the nearest step, moves by at most half a step apart from its precision, and is never negative zero.
-- Samples are tested to be rounded from the points of curves that are made with passes, and the rounded outline to be within its tolerance, under nine well-known rules and generated lopsided ones. Those nine aren't refused when rounding can take nine tenths of the tolerance.
+- Samples are tested to be rounded from the points of curves that are made with passes, and the rounded outline to be within its tolerance, under nine well-known rules and generated lopsided ones. Those nine aren't refused when rounding can take nine tenths of the tolerance. That's also tested on over a million edges under Chaikin's rule, and 60,000 under each of five others.
 - A coordinate that a sample's originals share is rounded as it stands, on generated rules and chains that are level at a tie.
 - A fine grid just rounds the samples that there would be without it. Moving points beyond a corner changes no sample.
 - With no grid, sixty generated outlines have the same digest, taken over every bit, as they had before there were grids.

@@ -14,7 +14,7 @@ import ./curve { Sample, blended, position_of }
 import ./layout { Layout }
 import ./margins { Distance, Line, Margins, setting }
 import ./measure { Gauge }
-import ./patch { Mask, Patch, Point, Stretch }
+import ./patch { Mask, Patch, Point, Stretch, by_axis }
 import ./stencil { Influence, Span, Stencil }
 
 // Distances are in tolerances (see `Gauge.seen_from`), and these share one out. The first is for
@@ -116,11 +116,11 @@ pub fn Planner.trace(self, knot: Knot) -> List<Influence>? {
 pub fn Planner.part_of(self, knot: Knot, traced: List<Influence>) -> Sample<Point>? {
   var part = try blended(@gauge.parts, traced, @position(knot))
   part.value = @gauge.rounded(part.value)
-  if @off_plan(knot, part.value) <= value_share { part } else { none }
+  if @off_plan(knot, part.value).length() <= value_share { part } else { none }
 }
 
-fn Planner.off_plan(self, knot: Knot, part: Point) -> F64 {
-  (@gauge.seen_from(knot.edge, part) - knot.point).length()
+fn Planner.off_plan(self, knot: Knot, part: Point) -> Point {
+  @gauge.seen_from(knot.edge, part) - knot.point
 }
 
 // Returns the knots from an original point up to the next, or just the last point of an open chain.
@@ -215,14 +215,18 @@ fn Planner.settle(self, take near: Patch, edge: Int, noise: F64) -> End fails Ou
     slope = (patch.points[steps] - patch.points[0]) / F64(max(2 * steps, 1))
     approach = point - slope.scale(F64(place - node))
     Distance { polygon, margin } = @margins.distance(patch, Line { start: approach, slope })
-    if polygon + margin <= knot_share or @is_deepest(patch) {
+    (error, way) = (polygon + margin, point - approach)
+
+    // Rounding a knot is slow, so that waits until it would do even if the grid didn't move it.
+    if is_near(error, @room_at_node(Point.zero(), way) else chord_share) or @is_deepest(patch) {
       var knot = Knot { edge, passes, place, point }
-      knot.room = @room_beside(knot)
+      moved = @grid_move(knot)
+      knot.room = room_after(moved)
       if knot.room <= 0.0 { fail :grid_too_coarse }
 
-      // If a grid leaves its chords less room, a knot has to be that much nearer to the curve.
-      if polygon + margin <= knot_share * knot.room / chord_share or @is_deepest(patch) {
-        return End { knot, node, approach, error: polygon + margin + noise_after(passes, noise) }
+      room = min(knot.room, @room_at_node(moved, way) else knot.room)
+      if is_near(error, room) or @is_deepest(patch) {
+        return End { knot, node, approach, error: error + noise_after(passes, noise) }
       }
     }
 
@@ -230,13 +234,29 @@ fn Planner.settle(self, take near: Patch, edge: Int, noise: F64) -> End fails Ou
   }
 }
 
+// If a grid leaves its chords less room, a knot has to be that much nearer to the curve.
+fn is_near(error: F64, room: F64) -> Bool { error <= knot_share * room / chord_share }
+
+// Returns the way from a knot to its sample on the grid. A sample that can't be made isn't moved,
+// since it's refused when it comes to be refined.
+fn Planner.grid_move(self, knot: Knot) -> Point {
+  if @gauge.steps is none { return Point.zero() }
+  traced = @trace(knot) else return Point.zero()
+  part = @part_of(knot, traced) else return Point.zero()
+  @off_plan(knot, @gauge.on_grid(part.value, part.influences))
+}
+
 // Rounding a sample to the grid comes out of its value's share first, and then out of its chords'.
-// A sample that can't be made takes nothing, since it's refused when it comes to be refined.
-fn Planner.room_beside(self, knot: Knot) -> F64 {
-  if @gauge.steps is none { return chord_share }
-  traced = @trace(knot) else return chord_share
-  part = @part_of(knot, traced) else return chord_share
-  chord_share - max(@off_plan(knot, @gauge.on_grid(part.value, part.influences)) - value_share, 0.0)
+fn room_after(moved: Point) -> F64 { chord_share - max(moved.length() - value_share, 0.0) }
+
+// However often it's cut, the chord before a knot starts no later than the knot's node. So it has
+// only the room of a sample there, which may be at a tie on each axis that changes along the `way`
+// from the node to the knot. Returns none if the grid is too coarse to be sure of any room.
+fn Planner.room_at_node(self, moved: Point, way: Point) -> F64? {
+  half_step = 0.5 / F64(try @gauge.steps) / @gauge.tolerance
+  worst =
+    by_axis(axis => if way.component(axis) == 0.0 { moved.component(axis) } else { half_step })
+  if room_after(worst) > 0.0 { room_after(worst) } else { none }
 }
 
 // Adds the knots that are needed between the chord's own, which are at the two ends of the patch.
