@@ -1,7 +1,12 @@
 // Points whose weights cancel exactly, under tables that floats can't hold.
 
-import subdivide { Blendable, Curve, Rule, Sample }
-import ./samples { is_close }
+import colors
+import random { Rng }
+import subdivide { Blendable, Curve, Fraction, Rule, Sample }
+import vectors { vec2, vec3, vec4 }
+import extra/space { Pose, Quat }
+import ./model { model }
+import ./samples { Chain, is_close }
 
 fn shares<T: Blendable>(sample: Sample<T>) -> List<(Int, F64)> {
   sample.influences.map(share => (share.point, share.weight))
@@ -45,3 +50,79 @@ test "a point whose weights cancel around a small loop doesn't change a number" 
   sample = Curve<F64>.closed([1.0, 3.0, wild], lapping_rule(), 1).at(5)
   expect shares(sample) == [(2, 0.0), (0, 0.5), (1, 0.5)] and sample.value == 2.0
 }
+
+// Small numerators often cancel, and floats can't hold their thirds, fifths or sixths.
+pub fn cancelling_rule(edit rng: Rng) -> Rule {
+  (width, denominator) = (rng.between(2, 5), [3, 3, 5, 6][rng.below(4)])
+  Rule(List.filled_by(rng.between(2, 3), _ => {
+    var row = List.filled_by(width - 1, _ => rng.between(-2, 3))
+    row.insert(rng.below(width), denominator - row.sum())
+    row.map(numerator => Fraction { numerator, denominator })
+  }))
+}
+
+// Says whether a point has weight in each sample. By hand, a weight is a whole number over `whole`,
+// which is small enough that the model's rounding can't hide which one.
+fn has_weight(chain: Chain, rule: Rule, point: Int) -> List<Bool> {
+  whole = F64(rule.rows[0][0].denominator.pow(chain.passes))
+  alone = List.filled_by(chain.points.size, at => if at == point { whole } else { 0.0 })
+  model(alone, chain.is_closed, chain.marked(), rule, chain.passes).map(it => it.1.abs() > 0.5)
+}
+
+test "a point has weight just when it does by hand" (chain: Chain, seed: u64) {
+  var rng = random.new(seed)
+  (rule, values) = (cancelling_rule(edit rng), chain.values().map(value => value + 0.1))
+  by_hand = List.filled_by(values.size, point => has_weight(chain, rule, point))
+  for at, sample in chain.curve_of(values, rule).all() {
+    weighty = List.filled_by(values.size, point => point).filter(point => by_hand[point][at])
+    expect sample.influences.filter(it => it.weight != 0.0).map(it => it.point).sorted() == weighty
+    if weighty is [only] {
+      expect shares(sample) == [(only, 1.0)] and sample.value == values[only]
+    }
+
+    if not chain.is_closed {
+      expect sample.influences.size == weighty[weighty.size - 1] - weighty[0] + 1
+    }
+  }
+}
+
+fn expect_no_effect<T: Blendable + Equal>(chain: Chain, rule: Rule, values: [T], wild: T) {
+  before = chain.curve_of(values, rule).all()
+  for point in 0..values.size {
+    var moved = copy values
+    moved[point] = wild
+    after = chain.curve_of(moved, rule)
+    for at, is_weighty in has_weight(chain, rule, point) {
+      if not is_weighty { expect after.at(at) == before[at] }
+    }
+  }
+}
+
+test "a point with no weight by hand never changes a number, a vector or a color" (
+  chain: Chain,
+  seed: u64,
+) {
+  var rng = random.new(seed)
+  (rule, numbers) = (cancelling_rule(edit rng), chain.values())
+  wild = [F64.nan(), F64.infinity(), 1e30][rng.below(3)]
+  match rng.below(7) {
+    0 => expect_no_effect(chain, rule, numbers, wild)
+    1 => expect_no_effect(chain, rule, numbers.map(x => F32(x)), F32(wild))
+    2 => expect_no_effect(chain, rule, numbers.map(x => vec2(x, x)), vec2(wild, wild))
+    3 => expect_no_effect(chain, rule, numbers.map(x => vec3(x, x, x)), vec3(wild, wild, wild))
+    4 => expect_no_effect(
+      chain,
+      rule,
+      numbers.map(x => vec4(x, x, x, x)),
+      vec4(0.0, 0.0, 0.0, wild),
+    )
+    5 => expect_no_effect(chain, rule, numbers.map(placed), placed(wild))
+    else => {
+      // The least opacity from the moved point would give its own tint to a clear color.
+      clear = chain.points.map(it => colors.rgb(u8.wrap(it.value), 9, 0).with_alpha(0))
+      expect_no_effect(chain, rule, clear, colors.rgb(0, 0, 255))
+    }
+  }
+}
+
+fn placed(x: F64) -> Pose<F64> { Pose { turn: Quat.identity(), at: vec3(x, x, x) } }

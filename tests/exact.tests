@@ -3,6 +3,7 @@
 import big { Integer }
 import random
 import subdivide { Curve, Rule }
+import ./cancelling { cancelling_rule }
 import ./model { centering, reach }
 import ./samples { Known, Table }
 
@@ -79,6 +80,33 @@ test "a value is right to a millionth of the largest point, or else it's refused
       else panic("it fits")
     expected = exact.numerator(passes, at).divide_to_float(exact.denominator(passes))
     expect expected is some(value) and (sample.value - value).abs() <= 1e-6 * F64(largest)
+  }
+}
+
+test "at any depth, a point with no weight by hand has none" (
+  count: Count,
+  is_closed: Bool,
+  seed: u64,
+) {
+  var rng = random.new(seed)
+  (rule, passes) = (cancelling_rule(edit rng), rng.between(1, 24))
+  values = List.filled(count, 0.0)
+  curve = if is_closed {
+    Curve.closed(values, rule, passes)
+  } else {
+    Curve.open(values, rule, passes)
+  }
+
+  index = (curve.index_of(rng.below(count)) + rng.between(-4, 4)).floor_mod(curve.size())
+  sample = curve.at(index) catch :lost_precision(_) { return }
+  at = (sample.position * F64(2 * rule.rows.size.pow(passes))).round().to_int()
+    else panic("it fits")
+  for point in 0..count {
+    alone = List.filled_by(count, other => if other == point { 1 } else { 0 })
+    var exact = Exact { points: alone, is_closed, rule, found: Map() }
+    if exact.numerator(passes, at).is_zero() {
+      expect sample.influences.all(share => share.point != point or share.weight == 0.0)
+    }
   }
 }
 
