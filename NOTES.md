@@ -1,6 +1,7 @@
 # Notes
 
 ## Open questions
+- What should a rotation do where a small loop meets a point twice, and the two weights cancel? If it has made a full turn in between, they don't cancel for it. For now a rotation, a pose's turn and a user's own type are blended with both weights, unless only one original is left, which is copied. So a NaN at such a point can get into a user's own type, unless it has a `blend_laps`.
 - What should a grid do with an end or a corner that isn't on it? Every sample is to be rounded, but rules 2 and 10 keep those where I put them. For now they stay, so they're the only samples that can be off the grid. They could be rounded, or refused.
 - What should a grid do if it's too coarse for the tolerance? Rounding takes a sample off the curve, and rule 8 still holds. For now the tolerance includes the rounding: an outline gets more samples where it needs room for that, and is refused where there's none. The tolerance could apply only before rounding.
 
@@ -16,9 +17,10 @@
 9. A portion of an outline is exactly what I'd get by outlining everything and slicing, and it succeeds whenever the whole does.
 10. In an outline too, my corners and ends stay exactly where I put them. Nothing reaches across a corner, not even to change which samples are chosen.
 11. A coordinate that's rounded to my grid is never more than half a step from the one that it was rounded from, apart from its float's own precision.
-12. If I give no grid, my outline is exactly what it was before there were grids.
+12. If I give no grid, my outline is exactly what it was before there were grids, apart from what rules 13 and 15 need.
 13. If my measured part fails the check on an edge, I get no samples that the edge helps to shape.
 14. A level stretch stays level on a grid, apart from its ends and corners.
+15. A point whose weight is exactly zero never changes a number, a vector or a color.
 
 ## Other rules
 - Smooth means at least one continuous derivative. A rule that's only proved to converge, as a fractal's may be, has its smoothness undecided.
@@ -30,8 +32,9 @@
 - Corners may be listed in any order and more than once. An empty chain gives an empty curve, and no passes give the chain back.
 - A loop's refined points start at its first original point, and the first isn't repeated at the end. A portion doesn't wrap around.
 - Influences are in order along the chain, and each point is listed once. A point with no weight is listed, with a weight of zero, if it lies between two that have some, even across a loop's seam. Otherwise it's left out, unless a small loop meets it twice and the two weights cancel.
+- A weight that's exactly zero by hand is zero, whatever floats would make of it. On a small loop, a point's weight is the sum over the times that it's met.
 - A point with no weight is given to a user's own type to blend. It doesn't change a number, a vector or a color, even if it's infinite or NaN.
-- A refined value that comes from just one original is an exact copy of it, before any grid, and lists only that one, even if its rule goes around a loop to meet it again.
+- A refined value that comes from just one original is an exact copy of it, before any grid, and lists only that one, with a weight of exactly one, even if its rule goes around a loop to meet it again.
 - Coordinates are added as F64s, and F32s are rounded once, at the end. A sum that's too large for its type becomes infinite, and isn't refused.
 - Colors mix in linear light, weighted by their opacity, and a channel that overshoots is clamped.
 - Rotations turn the short way from each original point to the next, whether or not it has any weight, and are blended as normalized quaternions. An exact half turn goes the way that its two quaternions' signs say. If they cancel exactly, the first is used.

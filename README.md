@@ -62,7 +62,7 @@ All three verdicts are about the rule's effect on numbers and coordinates. As wi
 | `at(index)`, `portion(from, to)`, `all()` | Refines one point, those from `from` up to but not including `to`, or all of them. |
 | `index_of(point)` | Finds the first refined point that's at or after an original one. |
 
-Each refined point is a `Sample`, with its `value`, its `position` along the chain (2.5 is halfway from point 2 to point 3) and its `influences`, which are original points and their weights. Those are an unbroken run along the chain, so a point with no weight is listed, with a weight of zero, if it lies between two that have some.
+Each refined point is a `Sample`, with its `value`, its `position` along the chain (2.5 is halfway from point 2 to point 3) and its `influences`, which are original points and their weights. Those are an unbroken run along the chain, so a point with no weight is listed, with a weight of zero, if it lies between two that have some. A weight that's exactly zero by hand is zero here too, and a value with one original is an exact copy of it.
 
 These calls fail with a `CurveError` for an index that's out of range, for more than 2^56 points, or if a diverging rule's weights have outgrown floats. They have once a point's weights, in any pass, total over a million without their signs.
 
@@ -183,6 +183,8 @@ Stroke is Blendable {
 
 `blend` is given those points with no weight too, since a rotation turns the short way from each point to the next. The built-in types leave them out of their sums. If you add up numbers yourself, do the same, or an infinite one will give NaN.
 
+A rule can reach around a small loop and meet a point twice, with weights that cancel. `blend` is then given both of them, since a rotation may have made a full turn in between. Numbers, vectors, colors and a pose's place leave such a point out. For your own type to do so too, give it a `blend_laps(values, weights, net)`, and blend its numbers by `net`, which has zeros there.
+
 Each value is blended once, straight from the originals, so a color isn't rounded again with every pass.
 
 ## What's proved
@@ -223,7 +225,7 @@ On a grid, **it isn't proved that samples land on the grid, or that a coordinate
 - F32s, vectors, colors, rotations and poses are compared with the same model, part by part, on up to six points and three passes. The colors' sRGB curve comes from Stet's `colors`, in both the code and the model.
 - A vector of F32s is exactly the vector of F64s, rounded. Rotations of any size turn the short way from each point to the next, alone, in a pose or in a user's type. They don't jump under nine smooth rules, even across exact half turns, and have length one however nearly they cancel.
 - A tiny change to one of those nine tables makes a tiny change to its curve. On evenly spaced points, away from the ends, a smooth rule's values are within a quarter of an edge of their positions, unless negative weights put its balance near an end of its table or beyond. A convergent rule whose weights are all positive closes in on its corners.
-- The listed points are an unbroken run, each is listed once, and their weights make the value. A point affects a number only if it has some weight. A value that has one original is an exact copy of it.
+- The listed points are an unbroken run, each is listed once, and their weights make the value. On generated tables in thirds, fifths and sixths, a point has weight just when it does by hand, for up to three passes, and has none if it has none by hand, for up to 24. A point with no weight doesn't change a number, a vector or a color. A value that has one original is an exact copy of it, with a weight of one.
 - A loop gives the values of the open chain that you'd get by cutting it at a corner, even if that's its only one.
 - Generated tables are read from text just as they're written, and are refused if a row's sum is off.
 - The test of smoothness finds the known answers for nine well-known rules and for B-splines up to degree twelve, and real curves shrink as fast as its evidence says.

@@ -9,14 +9,25 @@ pub trait Blendable: Owned + Copy {
   // The weights sum to one, apart from rounding, and some may be negative or zero.
   blend(values: [Self], weights: [F64]) -> Self uses nothing
     require 0 < values.size == weights.size
+
+  // The same, for values that go around a small loop and meet some points again. If a point's
+  // weights cancel, `net` has zeros in their place, and it's otherwise the same. A type that holds
+  // a rotation needs them as they are, since it may have made a full turn between the two.
+  blend_laps(values: [Self], weights: [F64], _net: [F64]) -> Self uses nothing {
+    Self.blend(values, weights)
+  }
 }
 
 F64 is Blendable {
   fn blend(values: [F64], weights: [F64]) -> F64 { weighted_sum(values, weights, value => value) }
+
+  fn blend_laps(values: [F64], _weights: [F64], net: [F64]) -> F64 { F64.blend(values, net) }
 }
 
 F32 is Blendable {
   fn blend(values: [F32], weights: [F64]) -> F32 { weighted_sum(values, weights, value => value) }
+
+  fn blend_laps(values: [F32], _weights: [F64], net: [F64]) -> F32 { F32.blend(values, net) }
 }
 
 Vec2<T: Float> is Blendable {
@@ -25,6 +36,10 @@ Vec2<T: Float> is Blendable {
       x: weighted_sum(values, weights, value => value.x),
       y: weighted_sum(values, weights, value => value.y),
     }
+  }
+
+  fn blend_laps(values: [Vec2<T>], _weights: [F64], net: [F64]) -> Vec2<T> {
+    Vec2<T>.blend(values, net)
   }
 }
 
@@ -36,6 +51,10 @@ Vec3<T: Float> is Blendable {
       z: weighted_sum(values, weights, value => value.z),
     }
   }
+
+  fn blend_laps(values: [Vec3<T>], _weights: [F64], net: [F64]) -> Vec3<T> {
+    Vec3<T>.blend(values, net)
+  }
 }
 
 Vec4<T: Float> is Blendable {
@@ -46,6 +65,10 @@ Vec4<T: Float> is Blendable {
       z: weighted_sum(values, weights, value => value.z),
       w: weighted_sum(values, weights, value => value.w),
     }
+  }
+
+  fn blend_laps(values: [Vec4<T>], _weights: [F64], net: [F64]) -> Vec4<T> {
+    Vec4<T>.blend(values, net)
   }
 }
 
@@ -65,6 +88,8 @@ Color is Blendable {
     blue = blend_channel(values, shares, Color.blue)
     colors.rgb(red, green, blue).with_alpha(nearest_byte(alpha))
   }
+
+  fn blend_laps(values: [Color], _weights: [F64], net: [F64]) -> Color { Color.blend(values, net) }
 }
 
 fn blend_channel(values: [Color], weights: [F64], channel: fn(Color) -> u8) -> u8 {
@@ -105,6 +130,13 @@ Pose<T: Float> is Blendable {
     Pose {
       turn: Quat<T>.blend(values.map(pose => pose.turn), weights),
       at: Vec3<T>.blend(values.map(pose => pose.at), weights),
+    }
+  }
+
+  fn blend_laps(values: [Pose<T>], weights: [F64], net: [F64]) -> Pose<T> {
+    Pose {
+      turn: Quat<T>.blend(values.map(pose => pose.turn), weights),
+      at: Vec3<T>.blend(values.map(pose => pose.at), net),
     }
   }
 }

@@ -78,7 +78,7 @@ fn Curve.blend_at(self, place: Int, span: Span?) -> Sample<T>? {
     every share in sample.influences { is_within(share.point, ends, @points.size) }
   }
 
-  traced = try @stencil.trace(place, @passes, span)
+  traced = try @stencil.trace(place, @passes, span, @points.size)
   blended(@points, traced, position_of(place, @layout.per_edge))
 }
 
@@ -106,21 +106,25 @@ pub fn blended<T: Blendable>(
 
   // The shares make the value and the influences are what's listed. Each sum rounds differently.
   shares = wrapped(traced, points.size)
-  var influences = merged(shares, points.size)
+  influences = merged(shares, points.size)
   if not (is_whole(shares) and is_whole(influences)) { return none }
 
   // A lone original is copied, since blending it with itself might round it. So if a rule goes
   // around a loop to meet it again, the points on the way don't count.
-  if is_lone(shares) { influences.truncate(1) }
-  Sample {
-    value: if influences is [only] {
-      points[only.point]
-    } else {
-      T.blend(shares.map(share => points[share.point]), shares.map(share => share.weight))
-    },
-    position,
-    influences,
+  if lone_point(influences) is some(point) { return Sample { ..original(points, point), position } }
+
+  (values, weights) = (shares.map(share => points[share.point]), shares.map(share => share.weight))
+  value = if shares.size > points.size and influences.any(share => share.weight == 0.0) {
+    net = List.filled_by(shares.size, at => {
+      if influences[at % points.size].weight == 0.0 { 0.0 } else { weights[at] }
+    })
+
+    T.blend_laps(values, weights, net)
+  } else {
+    T.blend(values, weights)
   }
+
+  Sample { value, position, influences }
 }
 
 // Refines the points from `from` up to but not including `to`, and no others.
@@ -158,9 +162,14 @@ fn is_whole(shares: [Influence]) -> Bool {
   (total - 1.0).abs() <= weight_tolerance
 }
 
-// Only the first point has any weight.
-fn is_lone(shares: [Influence]) -> Bool {
-  shares.all(share => share.weight == 0.0 or share.point == shares[0].point)
+// Returns the only point that has any weight, if there's just one.
+fn lone_point(influences: [Influence]) -> Int? {
+  first = try influences.find_where(share => share.weight != 0.0)
+  if influences[first + 1..].all(share => share.weight == 0.0) {
+    influences[first].point
+  } else {
+    none
+  }
 }
 
 // A rule can reach all the way around a small loop, and meet the same point again.

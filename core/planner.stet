@@ -108,7 +108,7 @@ pub fn Planner.position(self, knot: Knot) -> F64 {
 
 // Follows a knot back to the originals, just as a curve would.
 pub fn Planner.trace(self, knot: Knot) -> List<Influence>? {
-  @stencil.trace(knot.place, knot.passes, @layout.span_of(knot.edge))
+  @stencil.trace(knot.place, knot.passes, @layout.span_of(knot.edge), @layout.point_count)
 }
 
 // Returns a knot's sample of the measured parts, unless rounding takes it further from the plan

@@ -10,35 +10,76 @@ import big { Integer }
 import ./differences
 import ./fraction { Fraction }
 import ./rule { Rule }
+import ./weight { Rough, Weight, product, roughly }
 
 // The weights of a rule that diverges grow with each pass, until rounding swamps the points' own
 // values. Rounding loses about 1e-16 of a pass's bulk, and the other passes can magnify that loss
 // thousands of times. This leaves room for both within a millionth.
 const most_bulk = 1e6
 
-// A rule's weights as floats. If the table's first column is at place `p`, then in the next pass
-// its first row makes the point at place `rows.size * p + shift`, and the other rows follow it.
-pub type Stencil { rows: List<List<F64>>, shift: Int }
+// `fractions` has the rule's rows, end to end.
+pub type Stencil { fractions: List<Fraction>, rough: Table<Rough> }
+
+// A rule's weights over a shared denominator. If the table's first column is at place `p`, then in
+// the next pass its first row makes the point at place `rows.size * p + shift`, and the other rows
+// follow it.
+data Table<W: Weight> { rows: List<List<Tap<W>>>, denominator: W.Factor, shift: Int }
+
+// A row has one of these for each weight that isn't zero.
+data Tap<W: Weight> { column: Size, weight: W.Factor }
 
 // One original point's share in a refined one.
 pub data Influence { point: Int, weight: F64 }
+
+data Share<W: Weight> { point: Int, weight: W }
 
 // The stretch from one corner to the next, as original points.
 pub data Span { from: Int, to: Int }
 
 // The shares of some neighboring points of one pass, the first of which is at place `first`.
 // `bulk` is the total of the terms that were added to make them, with their signs ignored.
-data Window { first: Int, weights: List<F64>, bulk: F64 = 1.0 }
+data Window<W: Weight> { first: Int, weights: List<W>, bulk: F64 = 1.0 }
 
 // The shares of a span's two corners, which are the same points in every pass.
-data CornerShares { start: F64 = 0.0, end: F64 = 0.0 }
+data CornerShares<W: Weight> { start: W, end: W, are_reached: Bool = false }
+
+// Each pass puts the window's shares over a larger denominator, and these have to keep up.
+fn CornerShares.widen(edit self, factor: W.Factor) {
+  if @are_reached {
+    (@start, @end) = (product(@start, factor), product(@end, factor))
+  }
+}
 
 pub fn Stencil.new(rule: Rule) -> Stencil {
   first_column = rule.rows.size * (rule.rows[0].size - 1)  // This is where it starts in the mask.
-  Stencil {
-    rows: rule.rows.map(row => row.map(Fraction.to_float)),
-    shift: 2 * first_column - doubled_center(rule),
+  (fractions, shift) = (rule.rows.flat_map(row => row), 2 * first_column - doubled_center(rule))
+  (weights, denominator) = roughly(fractions)
+  rows = rows_of<Rough>(fractions, weights, rule.rows.size)
+  Stencil { fractions, rough: Table { rows, denominator, shift } }
+}
+
+// This is seldom needed, so it isn't kept.
+fn Stencil.exact(self) -> Table<Integer> {
+  denominator = differences.common_denominator(@fractions)
+  weights = differences.numerators(@fractions, denominator)
+  rows = rows_of<Integer>(@fractions, weights, @rough.rows.size)
+  Table { rows, denominator, shift: @rough.shift }
+}
+
+fn rows_of<W: Weight>(
+  fractions: [Fraction],
+  weights: [W.Factor],
+  arity: Size,
+) -> List<List<Tap<W>>> {
+  claim result.size == arity
+
+  width = fractions.size / arity
+  var rows = List.filled(arity, List<Tap<W>>())
+  for at, weight in weights {
+    if fractions[at].numerator != 0 { rows[at / width].push(Tap { column: at % width, weight }) }
   }
+
+  rows
 }
 
 // Says which weight of the mask falls on the old point itself, as twice its index. That's the
@@ -78,7 +119,9 @@ fn doubled_balance(mask: [Fraction], arity: Int) -> Integer {
 }
 
 // Returns 1 if the places are odd after so many passes, and 0 if they're even.
-pub fn Stencil.parity(self, passes: Int) -> Int {
+pub fn Stencil.parity(self, passes: Int) -> Int { @rough.parity(passes) }
+
+fn Table.parity(self, passes: Int) -> Int {
   claim 0 <= result <= 1
 
   if passes == 0 or @shift % 2 == 0 { return 0 }
@@ -88,7 +131,10 @@ pub fn Stencil.parity(self, passes: Int) -> Int {
 // Returns the originals that make up the point at `place`, from the first that has any weight to
 // the last. They're numbered as if the chain went on forever in both directions. Returns none if
 // their weights get too large for floats.
-pub fn Stencil.trace(self, place: Int, passes: Size, span: Span?) -> List<Influence>? {
+//
+// A weight that's zero by hand is zero. So is the sum of those that are a multiple of `count`
+// apart, which on a loop of that many are the same point's.
+pub fn Stencil.trace(self, place: Int, passes: Size, span: Span?, count: Size) -> List<Influence>? {
   // Each pass keeps the shares within the span. With no passes, the place has to be there already.
   claim if result is some(found)
       and span is some(ends)
@@ -101,7 +147,60 @@ pub fn Stencil.trace(self, place: Int, passes: Size, span: Span?) -> List<Influe
     every at, share in found { share.point == found[0].point + at }
   }
 
-  var window = Window { first: place, weights: [1.0] }, corners = CornerShares {}
+  rough = try @rough.follow(place, passes, span)
+  var shares = rough.map(share => Influence { point: share.point, weight: share.weight.float })
+  shares.retain(share => share.weight != 0.0)
+  is_suspect = rough.any(share => share.weight.is_suspect())
+    or lap_totals(rough, count).any(total => total.is_suspect())
+  if not is_suspect { return unbroken(shares) }
+
+  exact = @exact().follow(place, passes, span) else panic("whole numbers aren't rounded")
+  weighty = Set.of(exact.map(share => share.point))
+  shares.retain(share => weighty.has(share.point))
+  var run = unbroken(shares)
+  for point, total in lap_totals(exact, count) {
+    if total.is_zero() { cancel(edit run, point, count) }
+  }
+
+  run
+}
+
+// Adds up the shares of each of a loop's points, or returns none of them if none is met twice.
+fn lap_totals<W: Weight>(shares: [Share<W>], count: Size) -> List<W> {
+  if shares.is_empty() or shares[shares.size - 1].point - shares[0].point < count { return [] }
+
+  var totals = List.filled(count, W.whole(0))
+  for share in shares {
+    _ = totals[share.point.floor_mod(count)].add_product(share.weight, W.factor(1))
+  }
+
+  totals
+}
+
+// Takes the rounding out of the last share of a loop's point, so that its shares add up to zero.
+// They can't each be zero, since a rotation may come around the loop with its other sign.
+fn cancel(edit run: List<Influence>, point: Int, count: Size) {
+  claim run.size == (old run).size and every at, share in run { share.point == (old run)[at].point }
+
+  first = run.first() else return
+  var earlier = 0.0
+  for at in (point - first.point).floor_mod(count)..run.size by count {
+    if at + count >= run.size { run[at].weight = 0.0 - earlier }
+    earlier += run[at].weight
+  }
+}
+
+// Returns the shares of the originals that have any, in order, unless they get too large.
+fn Table.follow(self, place: Int, passes: Size, span: Span?) -> List<Share<W>>? {
+  claim if result is some(found)
+      and span is some(ends)
+      and ends.from <= ends.to
+      and (passes > 0 or 2 * ends.from <= place <= 2 * ends.to) {
+    every share in found { ends.from <= share.point <= ends.to }
+  }
+
+  var window = Window { first: place, weights: [W.whole(1)] }, spare = List<W>()
+  var corners = CornerShares { start: W.whole(0), end: W.whole(0) }
   var places_per_edge = 2 * @rows.size.pow(passes)
   for pass in reverse 0..passes {
     invariant places_per_edge == 2 * @rows.size.power(pass)
@@ -112,29 +211,25 @@ pub fn Stencil.trace(self, place: Int, passes: Size, span: Span?) -> List<Influe
     }
 
     if window.weights.is_empty() { break }  // The corners have taken it all.
-    window = @step_back(window, @parity(pass))
+    @step_back(edit window, @parity(pass), edit spare)
     if window.bulk > most_bulk { return none }
     places_per_edge /= @rows.size
     if span is some(ends) {
+      corners.widen(@denominator)
       window.fold(ends.from * places_per_edge, ends.to * places_per_edge, edit corners)
     }
   }
 
-  var shares = List<Influence>()
+  var shares = List<Share<W>>()
+  shares.reserve(window.weights.size + 2)
   if span is some(ends) {
-    shares.push(Influence { point: ends.from, weight: corners.start })
+    shares.push(Share { point: ends.from, weight: corners.start })
   }
 
-  for at, weight in window.weights {
-    shares.push(Influence { point: window.first / 2 + at, weight })
-  }
-
-  if span is some(ends) {
-    shares.push(Influence { point: ends.to, weight: corners.end })
-  }
-
-  shares.retain(share => share.weight != 0.0)
-  unbroken(shares)
+  for at, weight in window.weights { shares.push(Share { point: window.first / 2 + at, weight }) }
+  if span is some(ends) { shares.push(Share { point: ends.to, weight: corners.end }) }
+  shares.retain(share => not share.weight.is_nothing())
+  shares
 }
 
 // Puts in each point that the shares skip, with no weight. A rotation needs it to find its way.
@@ -151,24 +246,26 @@ fn unbroken(shares: [Influence]) -> List<Influence> {
   run
 }
 
-// Hands each share on to the points of the pass before, whose places have the given parity.
-fn Stencil.step_back(self, window: Window, parity: Int) -> Window {
+// Hands each share on to the points of the pass before, whose places have the given parity. The
+// window trades lists with `spare`, so that a pass needn't allocate one.
+fn Table.step_back(self, edit window: Window<W>, parity: Int, edit spare: List<W>) {
   arity = @rows.size
   steps = (window.first - @shift - arity * parity) / 2
-  var row = steps.floor_mod(arity), start = 0
-  last_start = (row + window.weights.size - 1) / arity
-  var weights = List.filled(last_start + @rows[0].size, 0.0), bulk = 0.0
+  edges = steps.floor_div(arity)
+  var row = steps - edges * arity, start = 0, bulk = 0.0
+  spare.clear()
   for share in window.weights {
-    for column, weight in @rows[row] {
-      weights[start + column] += share * weight
-      bulk += (share * weight).abs()
+    for tap in @rows[row] {
+      while spare.size <= start + tap.column { spare.push(W.whole(0)) }
+      bulk += spare[start + tap.column].add_product(share, tap.weight)
     }
 
     row += 1
     if row == arity { (row, start) = (0, start + 1) }
   }
 
-  Window { first: 2 * steps.floor_div(arity) + parity, weights, bulk }
+  swap(edit window.weights, edit spare)
+  (window.first, window.bulk) = (2 * edges + parity, bulk)
 }
 
 // Takes away every share that's at or beyond the corners at the places `start` and `end`.
@@ -176,32 +273,41 @@ fn Stencil.step_back(self, window: Window, parity: Int) -> Window {
 // A point beyond a corner stands for the mirror image of one within: `2 * corner - within`. A rule
 // can reach past a short span's image too, so the images repeat, moving on by
 // `2 * (end corner - start corner)` with each lap.
-fn Window.fold(edit self, start: Int, end: Int, edit corners: CornerShares) {
+fn Window.fold(edit self, start: Int, end: Int, edit corners: CornerShares<W>) {
   claim @is_between(start, end)
 
   last = @first + 2 * (@weights.size - 1)
   if start < @first and last < end { return }
 
+  corners.are_reached = true
   length = end - start
-  var within = List<(Int, F64)>()
+  var within = List<(Int, W)>()
+  within.reserve(@weights.size)
   for at, share in @weights {
     distance = @first + 2 * at - start
+    if 0 < distance < length {
+      within.push((start + distance, share))
+      continue
+    }
+
     laps = distance.floor_div(2 * length)
     rest = distance.floor_mod(2 * length)
     (offset, sign) = if rest > length { (2 * length - rest, -1) } else { (rest, 1) }
     on_start = -2 * laps + if offset == 0 { 1 } else { 0 }
     on_end = 2 * laps + (1 - sign) + if offset == length { 1 } else { 0 }
-    corners.start += share * F64(on_start)
-    corners.end += share * F64(on_end)
-    if 0 < offset < length { within.push((start + offset, share * F64(sign))) }
+    _ = corners.start.add_product(share, W.factor(on_start))
+    _ = corners.end.add_product(share, W.factor(on_end))
+    if 0 < offset < length {
+      within.push((start + offset, product(share, W.factor(sign))))
+    }
   }
 
   @weights.clear()
   if within.min_by(((place, _)) => place) is some((place, _)) { @first = place }
   for (place, share) in within {
     at = (place - @first) / 2
-    @weights.grow_to(at + 1, 0.0)
-    @weights[at] += share
+    @weights.grow_to(at + 1, W.whole(0))
+    _ = @weights[at].add_product(share, W.factor(1))
   }
 }
 

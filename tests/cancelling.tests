@@ -2,7 +2,7 @@
 
 import colors
 import random { Rng }
-import subdivide { Blendable, Curve, Fraction, Rule, Sample }
+import subdivide { Blendable, Curve, Fraction, GridOutline, Outline, Rule, Sample }
 import vectors { vec2, vec3, vec4 }
 import extra/space { Pose, Quat }
 import ./model { model }
@@ -49,6 +49,31 @@ test "a point whose weights cancel around a small loop doesn't change a number" 
   wild = each(F64.nan(), F64.infinity(), 1e300)
   sample = Curve<F64>.closed([1.0, 3.0, wild], lapping_rule(), 1).at(5)
   expect shares(sample) == [(2, 0.0), (0, 0.5), (1, 0.5)] and sample.value == 2.0
+}
+
+test "a rotation keeps both of those weights, if it has made a full turn between them" {
+  turns = [0.0, 120.0, 240.0].map(it => Quat.from_rotation_vector(vec3(0.0, 0.0, it.to_radians())))
+  expected =
+    Quat<F64>.blend([turns[2], turns[0], turns[1], turns[2]], [1.0 / 3.0, 0.5, 0.5, -1.0 / 3.0])
+  expect Curve.closed(turns, lapping_rule(), 1).at(5).value == expected
+
+  poses = turns.map(turn => Pose { turn, at: vec3(0.0, 0.0, 0.0) })
+  expect Curve.closed(poses, lapping_rule(), 1).at(5).value.turn == expected
+}
+
+fn at_two_thirds<T: Blendable>(samples: [Sample<T>]) -> Sample<T> {
+  samples.first_where(sample => is_close(sample.position, 2.0 / 3.0)) else panic("it's sampled")
+}
+
+test "in an outline too, a point whose weights cancel isn't listed, and changes nothing" {
+  rule = Rule.parse("11/27 17/27 -1/27; 4/27 22/27 1/27; 0 7/9 2/9")
+  var points = [vec2(0.0, 0.35), vec2(1.0, 0.35), vec2(0.0, F64.nan()), vec2(3.0, 0.35)].list()
+  sample = at_two_thirds(Outline.open_by(points, point => point.x, rule, 0.1).all())
+  expect sample.influences.map(it => it.point) == [0, 1] and is_close(sample.value.y, 0.35)
+
+  points[2].y = 0.4
+  rounded = at_two_thirds(GridOutline.open(points, rule, 0.15, 10).all())
+  expect rounded.influences == sample.influences and rounded.value.y == 0.3
 }
 
 // Small numerators often cancel, and floats can't hold their thirds, fifths or sixths.

@@ -1,7 +1,7 @@
 // The rules in NOTES.md, and some harms that mustn't happen, on generated chains.
 
 import random
-import subdivide { Curve, Fraction, Rule }
+import subdivide { Blendable, Curve, Fraction, Influence, Rule }
 import ./samples { Chain, Known, Table, is_close }
 
 test "a portion is a slice of the whole" (chain: Chain, drawn: Table, start: u16, count: u16) {
@@ -36,6 +36,14 @@ fn unrolled(chain: Chain, rule: Rule) -> Curve<F64> {
   Curve.closed(values, rule, chain.passes, corners)
 }
 
+// The points of a loop of `count` whose weights in the run don't cancel. A small table's weights
+// are too large to be mistaken for rounding.
+fn weighty_in(run: [Influence], count: Size) -> List<Int> {
+  List.filled_by(count, point => point).filter(point => {
+    not is_close(run.filter(share => share.point % count == point).sum(share => share.weight), 0.0)
+  })
+}
+
 test "a point changes exactly the values that give it weight, which list it once" (
   chain: Chain,
   drawn: Table,
@@ -48,7 +56,7 @@ test "a point changes exactly the values that give it weight, which list it once
       run = laps.at(at).influences
       expect run[0].weight != 0.0 and run[run.size - 1].weight != 0.0
 
-      weighty = Set.of(run.filter(share => share.weight != 0.0).map(share => share.point % count))
+      weighty = weighty_in(run, count)
       expect sample.value.is_nan() == weighty.has(spoiled)
 
       is_between = weighty.size > 1 and run.any(share => share.point % count == spoiled)
@@ -131,15 +139,26 @@ test "a loop is the open chain that you get by cutting it at a corner" (
     for at, expected in open.all() {
       sample = curve.at((curve.index_of(cut) + at) % curve.size())
 
-      // A lone original is copied, even if the open chain has it at both ends and blends the two.
-      expect sample.value
-        == if sample.influences is [only] { chain.values()[only.point] } else { expected.value }
+      weighty = weighty_in(expected.influences, count)
+      listed = sample.influences.map(share => share.point)
 
-      weighty = expected.influences.filter(share => share.weight != 0.0)
-      is_lone = weighty.all(share => share.point % count == weighty[0].point % count)
-      listed = if is_lone { weighty } else { expected.influences }
-      expect sample.influences.map(share => share.point)
-        == Set.of(listed.map(share => (cut + share.point) % count)).keys()
+      // A lone original is copied, even if the open chain has it at both ends and blends the two.
+      if weighty is [only] {
+        expect sample.value == F64(points[only].value) and listed == [(cut + only) % count]
+        continue
+      }
+
+      // If the two ends' weights cancel, the loop leaves them out of its sum.
+      shares = expected.influences.filter(share => weighty.has(share.point % count))
+      ends_cancel = expected.influences.size > count and not weighty.has(0)
+      expect sample.value
+        == if ends_cancel {
+          F64.blend(shares.map(it => F64(points[it.point].value)), shares.map(it => it.weight))
+        } else {
+          expected.value
+        }
+
+      expect listed == Set.of(expected.influences.map(share => (cut + share.point) % count)).keys()
     }
   }
 }
