@@ -1,7 +1,7 @@
 // Outlines whose readings were worked out beforehand.
 
 import colors
-import subdivide { Blendable, Measurable, Outline, Rule, Sample }
+import subdivide { Blendable, GridOutline, Measurable, Outline, Rule, Sample }
 import vectors { Vec2, vec2, vec3 }
 import extra/space { Pose, Quat }
 import ./drawings { Drawing }
@@ -200,4 +200,15 @@ test "an empty chain has no samples, and a lone point is its own outline" {
 
   lone = Drawing<F64> { points: [0.1], is_closed, rule: Rule.chaikin(), tolerance: 1e-9 }
   expect lone.checked().map(sample => sample.value) == [0.1]
+}
+
+// The four-point rule's second derivative is never proved, so a search for that would use every
+// row.
+test "a high limit on the search doesn't slow an outline that doesn't need it" {
+  (points, rule, max_rows) = ([2.8, 0.0, 1.1, 2.7].list(), Rule.four_point(), 16_777_216)
+  samples = Outline.open(points, rule, 0.1, max_rows: max_rows).all()
+  expect samples.size == 8 and samples == Outline.open(points, rule, 0.1).all()
+
+  on_grid = GridOutline.open(points, rule, 0.1, 1000, max_rows: max_rows).all()
+  expect on_grid.size == 8 and on_grid == GridOutline.open(points, rule, 0.1, 1000).all()
 }
