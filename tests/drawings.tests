@@ -11,21 +11,22 @@ pub data Drawing<T: Blendable> {
   rule: Rule,
   tolerance: F64,
   corners: List<Int> = [],
+  max_rows: Size = 4096,
 }
 
 pub fn Drawing.outline<T: Measurable>(self) -> Outline<T> {
   if @is_closed {
-    Outline.closed(@points, @rule, @tolerance, @corners)
+    Outline.closed(@points, @rule, @tolerance, @corners, @max_rows)
   } else {
-    Outline.open(@points, @rule, @tolerance, @corners)
+    Outline.open(@points, @rule, @tolerance, @corners, @max_rows)
   }
 }
 
 pub fn Drawing.on_grid<T: Roundable>(self, steps: Int) -> GridOutline<T> {
   if @is_closed {
-    GridOutline.closed(@points, @rule, @tolerance, steps, @corners)
+    GridOutline.closed(@points, @rule, @tolerance, steps, @corners, @max_rows)
   } else {
-    GridOutline.open(@points, @rule, @tolerance, steps, @corners)
+    GridOutline.open(@points, @rule, @tolerance, steps, @corners, @max_rows)
   }
 }
 

@@ -68,7 +68,7 @@ fn shaping(drawing: Drawing<Point>, edge: Int) -> List<Int> {
 test "a portion is refused just when an edge that shapes it fails the check" (seed: u64) {
   var rng = random.new(seed)
   drawing = small_drawing(edit rng)
-  Drawing { points, is_closed, rule, tolerance, corners } = drawing
+  Drawing { points, is_closed, rule, tolerance, corners, .. } = drawing
   off = [0.12, 0.13, 0.13, 2.0][rng.below(4)]
   height = (2.7 * off * tolerance).cbrt()
   values = points.map(point => Vec3.of(point, if rng.chance(0.2) { height } else { 0.0 }))

@@ -204,3 +204,20 @@ test "with no grid, outlines are what they were, to the last bit" {
 
   expect count == 22209 and digest == 0x735b0c42a55211bd
 }
+
+// No search could use up this limit, so one that goes on past the verdicts that it needs never
+// ends.
+test "once its rule is proved, an outline is made at once under any limit" (
+  known: Known,
+  seed: u64,
+) {
+  var rng = random.new(seed)
+  rule = if rng.chance(0.5) { known.rule() } else { convergent_rule(edit rng) }
+  drawing = drawing_of(rule, edit rng, 1.0)
+  unlimited = Drawing { ..drawing, max_rows: Size.largest() }
+  (plain, on_grid) = (unlimited.outline(), unlimited.on_grid(8))
+
+  // A lopsided rule may be too rough to sample, but then it's refused under both limits.
+  expect (plain.all(300) catch _ { [] }) == (drawing.outline().all(300) catch _ { [] })
+  expect (on_grid.all(300) catch _ { [] }) == (drawing.on_grid(8).all(300) catch _ { [] })
+}
