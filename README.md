@@ -122,7 +122,7 @@ An outline is never worse than you asked for. It fails with an `OutlineError` in
 
 **A measured part is checked on every edge.** The edge's two whole values are blended a third of the way along, and two thirds, and each blend is measured. If either is more than an eighth of the tolerance from the same blend of the two measured parts, every portion that the edge helps to shape is refused, and no other. That catches black to red measured by its red channel, since colors mix in linear light, and F32s measured as F64s at a tolerance finer than they can hold. **A part can pass this check and still stray,** since only two blends of each edge are tried. The tolerance is only promised for a blend of the parts.
 
-A portion's cost doesn't grow with the chain's length, so make the outline once and keep it. A million samples take a second or two, and so does refusing more. Making an outline takes a few milliseconds for a small table. With ends or corners, that grows with the fourth power of the table's width, and reaches a second at a hundred columns.
+A portion's cost doesn't grow with the chain's length, so make the outline once and keep it. A million samples take a second or two, and so does refusing more. Making an outline takes a few milliseconds for a small table. Once its rule is proved to converge, and to join if there's an end or a corner, a higher `max_rows` costs no more time or memory. With ends or corners, that grows with the fourth power of the table's width, and reaches a second at a hundred columns.
 
 ### On a grid
 A plotter or a cutter moves in whole steps. Ask for a `GridOutline`, and say how many steps there are to a unit. The grid passes through zero, and is the same on every axis.
@@ -238,6 +238,7 @@ For outlines:
 - On every call, positions are checked to rise strictly and to stay on their edges, and each sample's measured part is checked against the value that was planned for it.
 - Samples are compared, to the last bit, with the points of curves that are made with passes.
 - Moving points beyond a corner, even to NaN, changes no sample and no choice of samples.
+- Under generated rules that are proved by default, an outline is made promptly at the highest `max_rows`, with the same samples, with or without a grid.
 - A portion fits a limit just when it has no more samples than that. Under the three built-in rules, it's refused for a point that isn't finite just when that point shapes it.
 - The nine well-known rules aren't refused, at tolerances down to a ten-thousandth on chains a few units wide, and a straight, even chain gets one sample for each point. Of 200 generated lopsided rules, 165 are outlined in at most 3,000 samples, and the rest are refused.
 - On generated rules and chains, a portion is refused for its measured part just when an edge that shapes it fails the check, and otherwise has the positions that the parts alone would give. Colors, poses and F32s are tested on a few examples.

@@ -3,12 +3,14 @@
 
 import ./blend { Blendable }
 import ./curve { Sample, blended, original }
+import ./joining { closes_in }
 import ./layout { Layout, Shape }
 import ./margins { Margins }
 import ./measure { Gauge, Measurable }
 import ./patch { Mask }
 import ./planner { Knot, OutlineError, Planner }
 import ./rule { Rule }
+import ./smoothness { find_convergence }
 import ./stencil { Stencil }
 
 pub type Outline<T: Blendable> { points: List<T>, shape: Shape, internal readonly planner: Planner }
@@ -89,9 +91,9 @@ internal fn Outline.of_shape(
     panic("with no passes, a chain has no more points than it came with")
   }
 
-  found = rule.examine(max_rows)
-  evidence = found.evidence.first() else fail :not_proved_to_converge
-  if layout.has_corners() and found.joining() != :joins { fail :not_proved_to_join }
+  // Each search stops once it has its proof, and no others are made.
+  evidence = find_convergence(rule, max_rows) else fail :not_proved_to_converge
+  if layout.has_corners() and not closes_in(rule, max_rows) { fail :not_proved_to_join }
 
   mask = Mask(rule)
   margins = Margins(mask, evidence.passes, layout.has_corners())

@@ -48,6 +48,7 @@ pub fn Examination.joining(self) -> Joining {
 pub fn examine(rule: Rule, max_rows: Size) -> Examination {
   claim is_proof(result.evidence, rule.mask(), rule.rows.size)
   claim is_full_search(result.evidence, rule.mask(), rule.rows.size, max_rows)
+  claim identical(result.evidence.first(), find_convergence(rule, max_rows))
   claim (result.joining() == :joins)
     == (result.evidence.size > 0
       and narrows_within(Side(rule, :before), max_rows)
@@ -66,6 +67,12 @@ pub fn examine(rule: Rule, max_rows: Size) -> Examination {
         over(fractions, denominator.value())
       }
 
+    invariant if evidence.is_empty() {
+      identical(mask, differences.numerators(fractions, denominator))
+    } else {
+      identical(evidence.first(), find_convergence(rule, max_rows))
+    }
+
     decreases mask.size
 
     // Each pass brings the points `arity` times closer, which makes their slopes that much steeper.
@@ -75,6 +82,15 @@ pub fn examine(rule: Rule, max_rows: Size) -> Examination {
   }
 
   Examination { evidence, joins: not evidence.is_empty() and joining.closes_in(rule, max_rows) }
+}
+
+// Returns just the first evidence that `examine` would. Its search for the rest takes all of
+// `max_rows` whenever a derivative can't be proved.
+pub fn find_convergence(rule: Rule, max_rows: Size) -> Evidence? {
+  (arity, fractions) = (rule.rows.size, rule.mask())
+  denominator = differences.common_denominator(fractions)
+  mask = try differences.of_differences(differences.numerators(fractions, denominator), arity, 1)
+  find_shrinking(mask, denominator, arity, max_rows)
 }
 
 // Looks for the fewest passes of the mask that shrink whatever they're given.
