@@ -2,8 +2,6 @@
 
 ## Open questions
 - What should a rotation do where a small loop meets a point twice, and the two weights cancel? If it has made a full turn in between, they don't cancel for it. For now a rotation, a pose's turn and a user's own type are blended with both weights, unless only one original is left, which is copied. So a NaN at such a point can get into a user's own type, unless it has a `blend_laps`.
-- What should a grid do with an end or a corner that isn't on it? Every sample is to be rounded, but rules 2 and 10 keep those where I put them. For now they stay, so they're the only samples that can be off the grid. They could be rounded, or refused.
-- What should a grid do if it's too coarse for the tolerance? Rounding takes a sample off the curve, and rule 8 still holds. For now the tolerance includes the rounding: an outline gets more samples where it needs room for that, and is refused where there's none. The tolerance could apply only before rounding.
 
 ## Rules that must always hold
 1. A portion that I refine has exactly the values that I'd get by refining everything and slicing.
@@ -13,9 +11,9 @@
 5. If a point isn't listed as influencing a refined value, moving it doesn't change that value. No influence crosses a corner.
 6. The refined values are the ones that I'd get by applying my table by hand, pass after pass, apart from rounding.
 7. I'm told that my curve joins its ends and corners only when the test has proved it.
-8. An outline that I'm given is nowhere further than my tolerance from the finished curve, at the same position. If that can't be promised, it's refused.
+8. An outline that I'm given is nowhere further than my tolerance from the finished curve, at the same position, and that includes any rounding to a grid. If that can't be promised, it's refused.
 9. A portion of an outline is exactly what I'd get by outlining everything and slicing, and it succeeds whenever the whole does.
-10. In an outline too, my corners and ends stay exactly where I put them. Nothing reaches across a corner, not even to change which samples are chosen.
+10. In an outline too, my corners and ends stay exactly where I put them, even off a grid. Nothing reaches across a corner, not even to change which samples are chosen.
 11. A coordinate that's rounded to my grid is never more than half a step from the one that it was rounded from, apart from its float's own precision.
 12. If I give no grid, my outline is exactly what it was before there were grids, apart from what rules 13 and 15 need.
 13. If my measured part fails the check on an edge, I get no samples that the edge helps to shape.
@@ -39,7 +37,7 @@
 - Colors mix in linear light, weighted by their opacity, and a channel that overshoots is clamped.
 - Rotations turn the short way from each original point to the next, whether or not it has any weight, and are blended as normalized quaternions. An exact half turn goes the way that its two quaternions' signs say. If they cancel exactly, the first is used.
 - An outline's positions rise strictly. A loop's run from 0 up to but not including its number of points, and an open chain's last point is in the portion that ends at that number.
-- An open chain of one point is outlined as that point, but every refusal wins over that, including the one for a rule that isn't proved to join.
+- An open chain of one point is outlined as that point. That's exact, so no tolerance is too fine for it, and no grid too coarse. Every other refusal wins over it, including the one for a rule that isn't proved to join.
 - An empty chain has an empty outline. It has no ends, so its rule needn't join, but it has to converge, and the tolerance and any grid have to be valid. An empty portion is never refused for its points.
 - A portion of an outline depends on every point within its rule's reach, up to the nearest corners, even one that happens to have no weight there. Beside a corner, a lopsided rule's longer reach counts on both sides.
 - An edge helps to shape a portion if both of its points are within that reach. A loop of one point has an edge from that point to itself. A blend whose measured part is NaN fails the check.

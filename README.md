@@ -249,4 +249,4 @@ On a grid:
 - Samples are tested to be rounded from the points of curves that are made with passes, and the rounded outline to be within its tolerance, under nine well-known rules and generated lopsided ones. Those nine aren't refused when rounding can take nine tenths of the tolerance. That's also tested on over a million edges under Chaikin's rule, and 60,000 under each of five others.
 - A coordinate that a sample's originals share is rounded as it stands, on generated rules and chains that are level at a tie.
 - A fine grid just rounds the samples that there would be without it. Moving points beyond a corner changes no sample.
-- With no grid, sixty generated outlines have the same digest, taken over every bit, as they had before there were grids.
+- With no grid, sixty generated outlines have the same digest, taken over every bit, as they had before there were grids, apart from the last bits of four values in which a corner's weights cancel.

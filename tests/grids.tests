@@ -165,3 +165,10 @@ test "the first of those outlines follows the finished curve" {
   (position, value) = each((1.0, 0.4875), (1.5, 0.55), (2.0, 1.1625))
   expect (drawing.reading(drawing.on_grid(1).all(), position).x - value).abs() <= 0.56
 }
+
+test "an open chain of one point is exact, so it's never too fine" {
+  (lone, tolerance) = ([F32(1_000_000.25)].list(), each(0.01, 1e-300))
+  expect values(Outline.open(lone, Rule.cubic(), tolerance).all()) == lone
+  expect values(Outline.open_by(lone, x => F64(x), Rule.cubic(), tolerance).all()) == lone
+  expect values(GridOutline.open(lone, Rule.cubic(), tolerance, 1).all()) == lone
+}
