@@ -119,11 +119,13 @@ fn doubled_balance(mask: [Fraction], arity: Int) -> Integer {
 }
 
 // Returns 1 if the places are odd after so many passes, and 0 if they're even.
-pub fn Stencil.parity(self, passes: Int) -> Int { @rough.parity(passes) }
-
-fn Table.parity(self, passes: Int) -> Int {
+pub fn Stencil.parity(self, passes: Int) -> Int {
   claim 0 <= result <= 1
 
+  @rough.parity(passes)
+}
+
+fn Table.parity(self, passes: Int) -> Int {
   if passes == 0 or @shift % 2 == 0 { return 0 }
   if @rows.size % 2 == 0 or passes % 2 != 0 { 1 } else { 0 }
 }
