@@ -14,6 +14,14 @@ fn main() {
     panic("a straight line was bent")
   }
 
+  // Floats can't hold these weights, and some of them cancel.
+  start = Clock.monotonic()
+  thirds = Curve.open(copy line[..=4000], Rule.parse("0 0 1; -1/3 1/3 1"), 8).all()
+  Console.print("{thirds.size} points in thirds: {Clock.monotonic() - start}")
+  if thirds.any(sample => sample.influences.any(share => 0.0 < share.weight.abs() < 1e-9)) {
+    panic("a point has a weight that's only rounding")
+  }
+
   start = Clock.monotonic()
   deep = Curve.open(line, Rule.chaikin(), 36, corners: List.filled_by(100_001, at => 10 * at))
   corner = deep.index_of(500_000)

@@ -10,6 +10,18 @@ fn main() {
   Console.print("{straight.size} samples of a line: {Clock.monotonic() - start}")
   if straight.size != 1_000_000 { panic("a straight edge has more than one sample") }
 
+  // Every edge is checked for its measured part, and only the last one fails.
+  start = Clock.monotonic()
+  var kinked = copy line
+  kinked[999_999].y = 2.0
+  by_part = Outline.open_by(kinked, point => point.x + point.y * point.y, Rule.cubic(), 0.01)
+  if by_part.portion(0, 999_997).size != 999_997 { panic("a straight edge has several samples") }
+  if not (by_part.portion(999_997, 999_998) catch :nonlinear_part(_) { [] }).is_empty() {
+    panic("a part that fails the check was outlined")
+  }
+
+  Console.print("a line that's measured by a part: {Clock.monotonic() - start}")
+
   start = Clock.monotonic()
   zigzag =
     Outline.open(List.filled_by(1_000_001, at => vec2(F64(at), F64(at % 2))), Rule.cubic(), 0.01)

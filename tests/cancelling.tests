@@ -61,6 +61,21 @@ test "a rotation keeps both of those weights, if it has made a full turn between
   expect Curve.closed(poses, lapping_rule(), 1).at(5).value.turn == expected
 }
 
+data Width { value: F64 }
+
+Width is Blendable {
+  fn blend(values: [Width], weights: [F64]) -> Width {
+    Width { value: F64.blend(values.map(width => width.value), weights) }
+  }
+
+  fn blend_laps(values: [Width], _weights: [F64], net: [F64]) -> Width { Width.blend(values, net) }
+}
+
+test "a caller's own type can leave out a point whose weights cancel around a loop" {
+  widths = [1.0, 3.0, F64.nan()].map(value => Width { value })
+  expect Curve.closed(widths, lapping_rule(), 1).at(5).value == Width { value: 2.0 }
+}
+
 fn at_two_thirds<T: Blendable>(samples: [Sample<T>]) -> Sample<T> {
   samples.first_where(sample => is_close(sample.position, 2.0 / 3.0)) else panic("it's sampled")
 }
