@@ -76,6 +76,25 @@ test "a caller's own type can leave out a point whose weights cancel around a lo
   expect Curve.closed(widths, lapping_rule(), 1).at(5).value == Width { value: 2.0 }
 }
 
+// A blend of these lists the names and weights that it was given.
+data Witness { name: Text, given: List<(Text, F64)> = [] }
+
+Witness is Blendable {
+  fn blend(values: [Witness], weights: [F64]) -> Witness {
+    Witness {
+      name: "blend",
+      given: List.filled_by(values.size, at => (values[at].name, weights[at])),
+    }
+  }
+}
+
+test "a caller's own type with no blend_laps is given both weights that cancel" {
+  points = [Witness { name: "a" }, Witness { name: "b" }, Witness { name: "c" }].list()
+  sample = Curve.closed(points, lapping_rule(), 1).at(5)
+  expect sample.value.given == [("c", 1.0 / 3.0), ("a", 0.5), ("b", 0.5), ("c", -1.0 / 3.0)]
+  expect shares(sample) == [(2, 0.0), (0, 0.5), (1, 0.5)]
+}
+
 fn at_two_thirds<T: Blendable>(samples: [Sample<T>]) -> Sample<T> {
   samples.first_where(sample => is_close(sample.position, 2.0 / 3.0)) else panic("it's sampled")
 }

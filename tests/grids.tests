@@ -172,3 +172,48 @@ test "an open chain of one point is exact, so it's never too fine" {
   expect values(Outline.open_by(lone, x => F64(x), Rule.cubic(), tolerance).all()) == lone
   expect values(GridOutline.open(lone, Rule.cubic(), tolerance, 1).all()) == lone
 }
+
+test "a point with no weight doesn't stop the others from sharing a coordinate" {
+  samples =
+    GridOutline<F64>.closed([0.85, 1.0, 0.85], Rule.parse("0 1 0; 2/5 0 3/5"), 0.2, 10).all()
+  expect values(samples) == [0.8, 1.0, 0.8, 0.8]
+  expect samples.map(it => it.position) == [0.0, 1.0, 1.5, 2.0]
+  expect samples[2].influences.map(it => (it.point, it.weight)) == [(0, 0.4), (1, 0.0), (2, 0.6)]
+}
+
+test "a chord is cut if it strays between its last node and its knot" {
+  samples = GridOutline<F64>.open([4.6, 0.1, 3.6], Rule.chaikin(), 0.56, 1).all()
+  expect values(samples) == [4.6, 2.0, 1.0, 1.0, 1.0, 3.6]
+  expect samples.map(it => 64.0 * it.position) == [0.0, 33.0, 49.0, 57.0, 68.0, 128.0]
+}
+
+test "a knot comes nearer to the curve if a level axis takes room at its node" {
+  points = [vec2(0.5, 3.0), vec2(0.5, 1.3), vec2(0.5, 0.0)].list()
+  samples = GridOutline.open(points, Rule.chaikin(), 1.0, 1).all()
+  expect values(samples) == [points[0], vec2(1.0, 1.0), points[2]]
+  expect samples[1].position == 1.125
+  expect samples[1].influences.map(it => it.weight) == [1.0 / 16.0, 0.75, 3.0 / 16.0]
+}
+
+fn outline_of_three(
+  is_closed: Bool,
+  tolerance: F64,
+  steps: Int,
+  corners: [Int],
+) -> GridOutline<F64> {
+  Drawing<F64> {
+    points: [0.0, 1.0, 0.0],
+    is_closed,
+    rule: Rule.parse("1; 1"),
+    tolerance,
+    corners,
+  }.on_grid(steps)
+}
+
+test "a bad grid is refused first, then a bad tolerance, then a corner, and then the rule" {
+  is_closed = each(false, true)
+  expect outline_of_three(is_closed, 0.0, 0, [9]) fails :bad_grid
+  expect outline_of_three(is_closed, 0.0, 10, [9]) fails :bad_tolerance
+  expect outline_of_three(is_closed, 1.0, 10, [9]) fails :no_such_point(9)
+  expect outline_of_three(is_closed, 1.0, 10, []) fails :not_proved_to_converge
+}

@@ -107,3 +107,30 @@ test "any other reason wins, even if it's further along the chain" {
   expect outline.portion(3, 4) fails :not_finite(4)
   expect outline.portion(0, 6) fails :no_such_portion(0, 6)
 }
+
+// Under this rule an edge's first knot may lie half a step into it, so the edge before looks there.
+test "an edge that fails the check refuses the portion before it, if that needs its first knot" {
+  tints = [200, 200, 200, 200, 0, 0, 0, 0].map(red => colors.rgb(u8(red), 0, 0))
+  outline = Outline.open_by(tints, tint => F64(tint.red()), Rule.parse("1 0; 1/2 1/2; 0 1"), 8.0)
+  expect outline.portion(2, 3) fails :nonlinear_part(3)
+  expect outline.portion(3, 4) fails :nonlinear_part(3)
+  expect outline.portion(1, 2).map(it => it.value) == [colors.rgb(200, 0, 0)]
+  expect outline.portion(4, 5).map(it => it.value) == [colors.rgb(0, 0, 0)]
+}
+
+test "the caller's limit bounds the search for joining, only where there's an end or a corner" {
+  points = [vec2(0.0, 5.0), vec2(1.0, 6.0), vec2(0.0, 7.0)].list()
+  rule = Rule.parse("0 0 3/4 1/4; 1/4 0 -1/8 7/8; 1/8 3/8 0 1/2; 1/4 -1/8 0 7/8")
+  expect Outline.open_by(points, it => it.x, rule, 1.0) fails :not_proved_to_join
+  expect Outline.open_by(points, it => it.x, rule, 1.0, [], 16_383) fails :not_proved_to_join
+  expect Outline.open_by(points, it => it.x, rule, 1.0, [], 16_384).all().size == 67
+
+  expect Outline.closed_by(points, it => it.x, rule, 1.0, [0]) fails :not_proved_to_join
+  expect Outline.closed_by(points, it => it.x, rule, 1.0, [0], 16_383) fails :not_proved_to_join
+  expect Outline.closed_by(points, it => it.x, rule, 1.0, [0], 16_384).all().size == 70
+
+  expect Outline.closed_by(points, it => it.x, rule, 1.0).all().size == 43
+  for max_rows in [16_383, 16_384] {
+    expect Outline.closed_by(points, it => it.x, rule, 1.0, [], max_rows).all().size == 43
+  }
+}
