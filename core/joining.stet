@@ -10,13 +10,13 @@
 // are then just the differences of the chain and its image, and shrink as soon as those do.
 
 import big { Integer }
+import ./centering { doubled_center }
 import ./criterion {
   exact, gap_weight, gap_weights, handed_on, is_allowed, is_closed, is_common, narrows,
   narrows_within, over, pass_earlier, place_of, response, weight_at, widest,
 }
 import ./differences
 import ./rule { Rule }
-import ./stencil
 
 // A lopsided rule treats the two sides of a corner differently.
 pub type Direction = before | after
@@ -43,7 +43,7 @@ pub fn closes_in(rule: Rule, max_rows: Size) -> Bool {
 
 pub fn Side.new(rule: Rule, direction: Direction) -> Side {
   claim result.direction == direction and result.arity == rule.rows.size
-  claim result.center == stencil.doubled_center(rule)
+  claim result.center == doubled_center(rule)
   claim result.denominator.value() > 0 and is_common(rule.mask(), result.denominator.value())
   claim exact(result.mask) == over(rule.mask(), result.denominator.value())
   claim is_closed(result)
@@ -54,7 +54,7 @@ pub fn Side.new(rule: Rule, direction: Direction) -> Side {
     mask: differences.numerators(rule.mask(), denominator),
     denominator,
     arity: rule.rows.size,
-    center: stencil.doubled_center(rule),
+    center: doubled_center(rule),
     gap_count: 2,
   }
 

@@ -3,9 +3,9 @@
 // much cheaper for looking at the whole of a stretch. Places are as in stencil.stet.
 
 import vectors { Vec4, vec4 }
+import ./centering { doubled_center }
 import ./fraction { Fraction }
 import ./rule { Rule }
-import ./stencil
 
 // A number or a vector, padded with zeros.
 pub type Point = Vec4<F64>
@@ -29,7 +29,7 @@ pub fn Mask.new(rule: Rule) -> Mask {
   (arity, weights) = (rule.rows.size, rule.mask().map(Fraction.to_float))
   first = weights.find_where(weight => weight != 0.0) else panic("a row sums to one")
   last = weights.find_last_where(weight => weight != 0.0) else panic("a row sums to one")
-  center = stencil.doubled_center(rule)
+  center = doubled_center(rule)
 
   // Each pass carries a point's influence a shorter way, and the total is never quite reached. It
   // takes at least one place to include the neighbors of a place that has no point of its own.
