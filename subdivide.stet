@@ -10,9 +10,9 @@ import ./core/layout
 import ./core/measure
 import ./core/outline
 import ./core/planner
+import ./core/recipe
 import ./core/rule
 import ./core/smoothness
-import ./core/stencil
 
 pub type Fraction = fraction.Fraction
 pub type Denominator = fraction.Denominator
@@ -22,7 +22,7 @@ pub type RuleError = rule.RuleError
 pub trait Blendable = blend.Blendable
 pub type Curve<T: Blendable> = curve.Curve<T>
 pub type Sample<T: Blendable> = curve.Sample<T>
-pub type Influence = stencil.Influence
+pub type Influence = recipe.Influence
 pub type CurveError = layout.CurveError
 
 pub trait Measurable = measure.Measurable

@@ -2,12 +2,9 @@
 
 import ./blend { Blendable }
 import ./layout { CurveError, Layout, Shape }
+import ./recipe { Influence, Recipe }
 import ./rule { Rule }
-import ./stencil { Influence, Span, Stencil }
-
-// Rounding may leave the sum of a sample's weights this far from one. `Stencil.trace` has refused
-// the largest weights already, but in a wide table many small errors can add up.
-const weight_tolerance = 1e-6
+import ./stencil { Span, Stencil }
 
 pub type Curve<T: Blendable> { points: List<T>, stencil: Stencil, passes: Size, layout: Layout }
   claim @layout.point_count == @points.size
@@ -78,8 +75,8 @@ fn Curve.blend_at(self, place: Int, span: Span?) -> Sample<T>? {
     every share in sample.influences { is_within(share.point, ends, @points.size) }
   }
 
-  traced = try @stencil.trace(place, @passes, span, @points.size)
-  blended(@points, traced, position_of(place, @layout.per_edge))
+  recipe = try Recipe.trace(@stencil, place, @passes, span, @points.size)
+  blended(@points, recipe, position_of(place, @layout.per_edge))
 }
 
 pub fn original<T: Blendable>(points: [T], point: Int) -> Sample<T> {
@@ -92,39 +89,9 @@ pub fn original<T: Blendable>(points: [T], point: Int) -> Sample<T> {
 
 pub fn position_of(place: Int, per_edge: Int) -> F64 { F64(place) / 2.0 / F64(per_edge) }
 
-// Makes a sample from what `Stencil.trace` found. Returns none if rounding has spoiled the weights.
-pub fn blended<T: Blendable>(
-  points: [T],
-  take traced: List<Influence>,
-  position: F64,
-) -> Sample<T>? {
-  claim if result is some(sample) {
-    every share in sample.influences {
-      any source in old traced { share.point == source.point.floor_mod(points.size) }
-    }
-  }
-
-  // The shares make the value and the influences are what's listed. Each sum rounds differently.
-  shares = wrapped(traced, points.size)
-  influences = merged(shares, points.size)
-  if not (is_whole(shares) and is_whole(influences)) { return none }
-
-  // A lone original is copied, since blending it with itself might round it. So if a rule goes
-  // around a loop to meet it again, the points on the way don't count.
-  if lone_point(influences) is some(point) { return Sample { ..original(points, point), position } }
-
-  (values, weights) = (shares.map(share => points[share.point]), shares.map(share => share.weight))
-  value = if shares.size > points.size and influences.any(share => share.weight == 0.0) {
-    net = List.filled_by(shares.size, at => {
-      if influences[at % points.size].weight == 0.0 { 0.0 } else { weights[at] }
-    })
-
-    T.blend_laps(values, weights, net)
-  } else {
-    T.blend(values, weights)
-  }
-
-  Sample { value, position, influences }
+pub fn blended<T: Blendable>(points: [T], take recipe: Recipe, position: F64) -> Sample<T> {
+  value = recipe.blend(points)
+  Sample { value, position, influences: recipe.influences }
 }
 
 // Refines the points from `from` up to but not including `to`, and no others.
@@ -145,54 +112,6 @@ pub fn Curve.portion(self, from: Int, to: Int) -> List<Sample<T>> fails CurveErr
 
 // Refines every point.
 pub fn Curve.all(self) -> List<Sample<T>> fails CurveError { @portion(0, @size()) }
-
-// Numbers the points around a loop of `count`, and not along an endless chain.
-fn wrapped(take shares: List<Influence>, count: Size) -> List<Influence> {
-  claim result.size == (old shares).size
-  claim every at, share in result { share.point == (old shares)[at].point.floor_mod(count) }
-
-  for edit share in shares { share.point = share.point.floor_mod(count) }
-  shares
-}
-
-// This is false for NaN too.
-fn is_whole(shares: [Influence]) -> Bool {
-  var total = 0.0
-  for share in shares { total += share.weight }
-  (total - 1.0).abs() <= weight_tolerance
-}
-
-// Returns the only point that has any weight, if there's just one.
-fn lone_point(influences: [Influence]) -> Int? {
-  first = try influences.find_where(share => share.weight != 0.0)
-  if influences[first + 1..].all(share => share.weight == 0.0) {
-    influences[first].point
-  } else {
-    none
-  }
-}
-
-// A rule can reach all the way around a small loop, and meet the same point again.
-fn merged(shares: [Influence], count: Size) -> List<Influence> {
-  require every at, share in shares { share.point == (shares[0].point + at).floor_mod(count) }
-
-  claim every share in shares {
-    any listed in result { listed.point == share.point }
-  }
-
-  claim every listed in result {
-    any share in shares { listed.point == share.point }
-  }
-
-  claim every later in 0..result.size {
-    every earlier in 0..later { result[earlier].point != result[later].point }
-  }
-
-  var influences = copy shares.first_items(count)
-  for at in count..shares.size { influences[at % count].weight += shares[at].weight }
-  prove every at, share in shares { influences[at % count].point == share.point }
-  influences
-}
 
 // The two curves differ only in the values of their points.
 pub spec fn are_alike<T: Blendable>(a: Curve<T>, b: Curve<T>) -> Bool {

@@ -5,7 +5,7 @@ import ./blend { Blendable }
 import ./grid { Steps, nearest_step }
 import ./layout { Shape }
 import ./patch { Point, by_axis }
-import ./stencil { Influence }
+import ./recipe { Influence }
 
 // How far the part of a blend may be from the same blend of the parts, in tolerances.
 const most_nonlinearity = 0.125

@@ -193,9 +193,9 @@ fn Outline.refine(self, knot: Knot) -> Sample<T>? {
   position = @planner.position(knot)
   if not (F64(edge) <= position < F64(edge + 1)) { return none }
 
-  traced = try @planner.trace(knot)
-  _ = try @planner.part_of(knot, traced)
-  blended(@points, traced, position)
+  recipe = try @planner.trace(knot)
+  _ = try @planner.part_of(knot, recipe)
+  blended(@points, recipe, position)
 }
 
 pub spec fn point_count<T: Blendable>(outline: Outline<T>) -> Int { outline.points.size }

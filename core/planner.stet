@@ -10,12 +10,13 @@
 // A grid moves each sample off its knot. Between two samples, that moves the outline by no more
 // than it moves the further of them, so their chord is planned that much closer to the curve.
 
-import ./curve { Sample, blended, position_of }
+import ./curve { position_of }
 import ./layout { Layout }
 import ./margins { Distance, Line, Margins, setting }
 import ./measure { Gauge }
 import ./patch { Mask, Patch, Point, Stretch, by_axis }
-import ./stencil { Influence, Span, Stencil }
+import ./recipe { Recipe }
+import ./stencil { Span, Stencil }
 
 // Distances are in tolerances (see `Gauge.seen_from`), and these share one out. The first is for
 // the chords as they're planned, the second for rounding a sample's value, and the third for
@@ -107,16 +108,15 @@ pub fn Planner.position(self, knot: Knot) -> F64 {
 }
 
 // Follows a knot back to the originals, just as a curve would.
-pub fn Planner.trace(self, knot: Knot) -> List<Influence>? {
-  @stencil.trace(knot.place, knot.passes, @layout.span_of(knot.edge), @layout.point_count)
+pub fn Planner.trace(self, knot: Knot) -> Recipe? {
+  Recipe.trace(@stencil, knot.place, knot.passes, @layout.span_of(knot.edge), @layout.point_count)
 }
 
-// Returns a knot's sample of the measured parts, unless rounding takes it further from the plan
+// Returns a knot's blend of the measured parts, unless rounding takes it further from the plan
 // than the tolerance has room for.
-pub fn Planner.part_of(self, knot: Knot, traced: List<Influence>) -> Sample<Point>? {
-  var part = try blended(@gauge.parts, traced, @position(knot))
-  part.value = @gauge.rounded(part.value)
-  if @off_plan(knot, part.value).length() <= value_share { part } else { none }
+pub fn Planner.part_of(self, knot: Knot, recipe: Recipe) -> Point? {
+  part = @gauge.rounded(recipe.blend(@gauge.parts))
+  if @off_plan(knot, part).length() <= value_share { part } else { none }
 }
 
 fn Planner.off_plan(self, knot: Knot, part: Point) -> Point {
@@ -241,9 +241,9 @@ fn is_near(error: F64, room: F64) -> Bool { error <= knot_share * room / chord_s
 // since it's refused when it comes to be refined.
 fn Planner.grid_move(self, knot: Knot) -> Point {
   if @gauge.steps is none { return Point.zero() }
-  traced = @trace(knot) else return Point.zero()
-  part = @part_of(knot, traced) else return Point.zero()
-  @off_plan(knot, @gauge.on_grid(part.value, part.influences))
+  recipe = @trace(knot) else return Point.zero()
+  part = @part_of(knot, recipe) else return Point.zero()
+  @off_plan(knot, @gauge.on_grid(part, recipe.influences))
 }
 
 // Rounding a sample to the grid comes out of its value's share first, and then out of its chords'.

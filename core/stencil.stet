@@ -29,10 +29,7 @@ data Table<W: Weight> { rows: List<List<Tap<W>>>, denominator: W.Factor, shift: 
 // A row has one of these for each weight that isn't zero.
 data Tap<W: Weight> { column: Size, weight: W.Factor }
 
-// One original point's share in a refined one.
-pub data Influence { point: Int, weight: F64 }
-
-data Share<W: Weight> { point: Int, weight: W }
+pub data Share<W: Weight> { point: Int, weight: W }
 
 // The stretch from one corner to the next, as original points.
 pub data Span { from: Int, to: Int }
@@ -57,14 +54,6 @@ pub fn Stencil.new(rule: Rule) -> Stencil {
   (weights, denominator) = roughly(fractions)
   rows = rows_of<Rough>(fractions, weights, rule.rows.size)
   Stencil { fractions, rough: Table { rows, denominator, shift } }
-}
-
-// This is seldom needed, so it isn't kept.
-fn Stencil.exact(self) -> Table<Integer> {
-  denominator = differences.common_denominator(@fractions)
-  weights = differences.numerators(@fractions, denominator)
-  rows = rows_of<Integer>(@fractions, weights, @rough.rows.size)
-  Table { rows, denominator, shift: @rough.shift }
 }
 
 fn rows_of<W: Weight>(
@@ -95,70 +84,24 @@ fn Table.parity(self, passes: Int) -> Int {
   if @rows.size % 2 == 0 or passes % 2 != 0 { 1 } else { 0 }
 }
 
-// Returns the originals that make up the point at `place`, from the first that has any weight to
-// the last. They're numbered as if the chain went on forever in both directions. Returns none if
-// their weights get too large for floats.
-//
-// A weight that's zero by hand is zero. So is the sum of those that are a multiple of `count`
-// apart, which on a loop of that many are the same point's.
-pub fn Stencil.trace(self, place: Int, passes: Size, span: Span?, count: Size) -> List<Influence>? {
-  // Each pass keeps the shares within the span. With no passes, the place has to be there already.
-  claim if result is some(found)
-      and span is some(ends)
-      and ends.from <= ends.to
-      and (passes > 0 or 2 * ends.from <= place <= 2 * ends.to) {
-    every share in found { ends.from <= share.point <= ends.to }
-  }
-
-  claim if result is some(found) {
-    every at, share in found { share.point == found[0].point + at }
-  }
-
-  rough = try @rough.follow(place, passes, span)
-  var shares = rough.map(share => Influence { point: share.point, weight: share.weight.float })
-  shares.retain(share => share.weight != 0.0)
-  is_suspect = rough.any(share => share.weight.is_suspect())
-    or lap_totals(rough, count).any(total => total.is_suspect())
-  if not is_suspect { return unbroken(shares) }
-
-  exact = @exact().follow(place, passes, span) else panic("whole numbers aren't rounded")
-  weighty = Set.of(exact.map(share => share.point))
-  shares.retain(share => weighty.has(share.point))
-  var run = unbroken(shares)
-  for point, total in lap_totals(exact, count) {
-    if total.is_zero() { cancel(edit run, point, count) }
-  }
-
-  run
+// Returns the shares of the originals in the point at `place`, in order. They're numbered as if the
+// chain went on forever in both directions. Returns none if their weights get too large for floats.
+pub fn Stencil.rough_shares(self, place: Int, passes: Size, span: Span?) -> List<Share<Rough>>? {
+  @rough.follow(place, passes, span)
 }
 
-// Adds up the shares of each of a loop's points, or returns none of them if none is met twice.
-fn lap_totals<W: Weight>(shares: [Share<W>], count: Size) -> List<W> {
-  if shares.is_empty() or shares[shares.size - 1].point - shares[0].point < count { return [] }
-
-  var totals = List.filled(count, W.whole(0))
-  for share in shares {
-    _ = totals[share.point.floor_mod(count)].add_product(share.weight, W.factor(1))
-  }
-
-  totals
-}
-
-// Takes the rounding out of the last share of a loop's point, so that its shares add up to zero.
-// They can't each be zero, since a rotation may come around the loop with its other sign.
-fn cancel(edit run: List<Influence>, point: Int, count: Size) {
-  claim run.size == (old run).size and every at, share in run { share.point == (old run)[at].point }
-
-  first = run.first() else return
-  var earlier = 0.0
-  for at in (point - first.point).floor_mod(count)..run.size by count {
-    if at + count >= run.size { run[at].weight = 0.0 - earlier }
-    earlier += run[at].weight
-  }
+// The same, in whole numbers. They're seldom needed, so their table isn't kept.
+pub fn Stencil.exact_shares(self, place: Int, passes: Size, span: Span?) -> List<Share<Integer>> {
+  denominator = differences.common_denominator(@fractions)
+  weights = differences.numerators(@fractions, denominator)
+  rows = rows_of<Integer>(@fractions, weights, @rough.rows.size)
+  exact = Table<Integer> { rows, denominator, shift: @rough.shift }
+  exact.follow(place, passes, span) else panic("whole numbers aren't rounded")
 }
 
 // Returns the shares of the originals that have any, in order, unless they get too large.
 fn Table.follow(self, place: Int, passes: Size, span: Span?) -> List<Share<W>>? {
+  // Each pass keeps the shares within the span. With no passes, the place has to be there already.
   claim if result is some(found)
       and span is some(ends)
       and ends.from <= ends.to
@@ -197,20 +140,6 @@ fn Table.follow(self, place: Int, passes: Size, span: Span?) -> List<Share<W>>? 
   if span is some(ends) { shares.push(Share { point: ends.to, weight: corners.end }) }
   shares.retain(share => not share.weight.is_nothing())
   shares
-}
-
-// Puts in each point that the shares skip, with no weight. A rotation needs it to find its way.
-fn unbroken(shares: [Influence]) -> List<Influence> {
-  claim every at, share in result { share.point == result[0].point + at }
-  claim every share in result {
-    shares.size > 0 and shares[0].point <= share.point <= shares[shares.size - 1].point
-  }
-
-  if shares.is_empty() { return [] }
-  (first, last) = (shares[0].point, shares[shares.size - 1].point)
-  var run = List.filled_by(last - first + 1, at => Influence { point: first + at, weight: 0.0 })
-  for share in shares { run[share.point - first].weight = share.weight }
-  run
 }
 
 // Hands each share on to the points of the pass before, whose places have the given parity. The

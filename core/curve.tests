@@ -1,5 +1,0 @@
-test "weights may be off by a millionth, and no more" {
-  sign = each(1.0, -1.0)
-  expect is_whole([Influence { point: 0, weight: 1.0 + sign * 99e-8 }])
-  expect not is_whole([Influence { point: 0, weight: 1.0 + sign * 101e-8 }])
-}
