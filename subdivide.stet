@@ -9,7 +9,7 @@ import ./core/grid_outline
 import ./core/layout
 import ./core/measure
 import ./core/outline
-import ./core/planner
+import ./core/outline_error
 import ./core/recipe
 import ./core/rule
 import ./core/smoothness
@@ -27,7 +27,7 @@ pub type CurveError = layout.CurveError
 
 pub trait Measurable = measure.Measurable
 pub type Outline<T: Blendable> = outline.Outline<T>
-pub type OutlineError = planner.OutlineError
+pub type OutlineError = outline_error.OutlineError
 
 pub trait Roundable = measure.Roundable
 pub type GridOutline<T: Roundable> = grid_outline.GridOutline<T>

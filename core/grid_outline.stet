@@ -6,8 +6,8 @@ import ./grid { Steps }
 import ./layout { Shape }
 import ./measure { Gauge, Roundable }
 import ./outline { Outline, is_corner, point_count }
+import ./outline_error { OutlineError }
 import ./patch { Point }
-import ./planner { OutlineError }
 import ./rule { Rule }
 
 pub type GridOutline<T: Roundable> { unrounded: Outline<T> }

@@ -7,8 +7,9 @@ import ./joining { closes_in }
 import ./layout { Layout, Shape }
 import ./margins { Margins }
 import ./measure { Gauge, Measurable }
+import ./outline_error { OutlineError }
 import ./patch { Mask }
-import ./planner { Knot, OutlineError, Planner }
+import ./planner { Knot, Planner }
 import ./rule { Rule }
 import ./smoothness { find_convergence }
 import ./stencil { Stencil }
