@@ -1,8 +1,37 @@
-// Rounds a coordinate to a grid. This works in integers, since multiplying floats would make ties
-// that aren't there, and would overflow.
+// Rounds samples to a grid through zero. This works in integers, since multiplying floats would
+// make ties that aren't there, and would overflow.
+
+import ./measure { Gauge }
+import ./patch { Point, by_axis }
+import ./recipe { Influence }
 
 // How many steps a grid has to a unit.
 pub type Steps = Int where it >= 1
+
+pub data Grid { steps: Steps }
+
+// Rounds a finite blend of the gauge's parts, which has these influences.
+pub fn Grid.rounded(self, gauge: Gauge, blend: Point, influences: [Influence]) -> Point {
+  by_axis(axis => {
+    coordinate = (shared_coordinate(gauge.parts, influences, axis) else blend.component(axis))
+    nearest_step(coordinate, @steps, gauge.is_f32)
+  })
+}
+
+// This is how far a coordinate is moved from a tie.
+pub fn Grid.half_step(self) -> F64 { 0.5 / F64(@steps) }
+
+// Returns the coordinate that every point with weight has, if there is one. Their blend may be off
+// in its last bits, which beside a tie would send a level line now to one step and now to the next.
+fn shared_coordinate(parts: [Point], influences: [Influence], axis: Int) -> F64? {
+  first = try influences.first_where(share => share.weight != 0.0)
+  coordinate = parts[first.point].component(axis)
+  is_shared = influences.all(share => {
+    share.weight == 0.0 or parts[share.point].component(axis) == coordinate
+  })
+
+  if is_shared { coordinate } else { none }
+}
 
 // An F64 has this many bits of digits, and a quotient is worked out to a few more.
 const digit_bits = 53

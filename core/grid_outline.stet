@@ -2,7 +2,7 @@
 // rounding, since the planner leaves room for it.
 
 import ./curve { Sample }
-import ./grid { Steps }
+import ./grid { Grid, Steps }
 import ./layout { Shape }
 import ./measure { Gauge, Roundable }
 import ./outline { Outline, is_corner, point_count }
@@ -10,7 +10,7 @@ import ./outline_error { OutlineError }
 import ./patch { Point }
 import ./rule { Rule }
 
-pub type GridOutline<T: Roundable> { unrounded: Outline<T> }
+pub type GridOutline<T: Roundable> { unrounded: Outline<T>, grid: Grid }
 
 // Outlines a chain as `Outline.open` does, on a grid of so many steps to a unit. Its ends and
 // corners still stay fixed, even if they're off the grid.
@@ -46,9 +46,10 @@ fn GridOutline.of_shape(
   corners: [Int],
   max_rows: Size,
 ) -> GridOutline<T> fails OutlineError {
-  steps = Steps.of(steps_per_unit) else fail :bad_grid
-  gauge = Gauge { ..Gauge(points, tolerance), steps }
-  GridOutline { unrounded: Outline.of_shape(shape, points, gauge, rule, corners, max_rows) }
+  grid = Grid { steps: Steps.of(steps_per_unit) else fail :bad_grid }
+  gauge = Gauge(points, tolerance)
+  outline = Outline.of_shape(shape, points, gauge, rule, corners, max_rows, grid)
+  GridOutline { unrounded: outline, grid }
 }
 
 // Returns every sample, unless there are more than `max_samples`.
@@ -96,7 +97,7 @@ fn GridOutline.rounded_part(self, sample: Sample<T>, part: Point) -> Point {
     and planner.layout.is_corner(only.point)
 
   // Adding zero leaves a corner where it is, and makes a negative zero plain.
-  if stays { part + Point.zero() } else { planner.gauge.on_grid(part, sample.influences) }
+  if stays { part + Point.zero() } else { @grid.rounded(planner.gauge, part, sample.influences) }
 }
 
 // The same samples, before they're rounded.

@@ -2,10 +2,8 @@
 
 import vectors { Vec2, Vec3, Vec4, vec2, vec3, vec4 }
 import ./blend { Blendable }
-import ./grid { Steps, nearest_step }
 import ./layout { Shape }
-import ./patch { Point, by_axis }
-import ./recipe { Influence }
+import ./patch { Point }
 
 // How far the part of a blend may be from the same blend of the parts, in tolerances.
 const most_nonlinearity = 0.125
@@ -71,12 +69,11 @@ Vec4<T: Float + Measurable> is Roundable {
   }
 }
 
-// The measured parts of a chain's points, how far off they may be, and any grid that they go on.
+// The measured parts of a chain's points, and how far off they may be.
 pub data Gauge {
   parts: List<Point>,
   is_f32: Bool,
   tolerance: F64,
-  steps: Steps? = none,
   // The edges on which the parts can't stand for the whole values, each by its first point.
   nonlinear_edges: Set<Int> = Set(),
 }
@@ -119,30 +116,9 @@ pub fn Gauge.seen_from(self, point: Int, part: Point) -> Point {
   }
 }
 
-// Rounds a blend of parts as their own type would.
-pub fn Gauge.rounded(self, part: Point) -> Point {
+// Leaves a blend of parts with only the digits that their own type holds.
+pub fn Gauge.narrowed(self, part: Point) -> Point {
   if @is_f32 { part.to_f32().to_f64() } else { part }
-}
-
-// Rounds a finite blend of these influences to the grid, if there is one.
-pub fn Gauge.on_grid(self, part: Point, influences: [Influence]) -> Point {
-  steps = @steps else return part
-  by_axis(axis => {
-    coordinate = (@shared_coordinate(influences, axis) else part.component(axis))
-    nearest_step(coordinate, steps, @is_f32)
-  })
-}
-
-// Returns the coordinate that every point with weight has, if there is one. Their blend may be off
-// in its last bits, which beside a tie would send a level line now to one step and now to the next.
-fn Gauge.shared_coordinate(self, influences: [Influence], axis: Int) -> F64? {
-  first = try influences.first_where(share => share.weight != 0.0)
-  coordinate = @parts[first.point].component(axis)
-  is_shared = influences.all(share => {
-    share.weight == 0.0 or @parts[share.point].component(axis) == coordinate
-  })
-
-  if is_shared { coordinate } else { none }
 }
 
 // How far apart the floats may be near a part, in tolerances.

@@ -19,6 +19,6 @@ test "the largest and smallest floats are measured like any others" {
 
 test "F32s near a million are rounded to a sixteenth" {
   gauge = Gauge { parts: [], is_f32: true, tolerance: 1.0 }
-  expect gauge.rounded(along(1_000_000.05)) == along(1_000_000.0625)
+  expect gauge.narrowed(along(1_000_000.05)) == along(1_000_000.0625)
   expect 0.0625 <= gauge.spacing_at(along(-1_000_000.0)) <= 0.125
 }

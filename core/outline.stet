@@ -3,6 +3,7 @@
 
 import ./blend { Blendable }
 import ./curve { Sample, blended, original }
+import ./grid { Grid }
 import ./joining { closes_in }
 import ./layout { Layout, Shape }
 import ./margins { Margins }
@@ -77,6 +78,7 @@ internal fn Outline.of_shape(
   rule: Rule,
   corners: [Int],
   max_rows: Size,
+  grid: Grid? = none,
 ) -> Outline<T> fails OutlineError {
   claim if succeeds {
     identical(result.points, old points)
@@ -98,7 +100,7 @@ internal fn Outline.of_shape(
 
   mask = Mask(rule)
   margins = Margins(mask, evidence.passes, layout.has_corners())
-  Outline { points, shape, planner: Planner(gauge, layout, Stencil(rule), mask, margins) }
+  Outline { points, shape, planner: Planner(gauge, grid, layout, Stencil(rule), mask, margins) }
 }
 
 // Returns every sample, unless there are more than `max_samples`.

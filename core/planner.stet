@@ -11,6 +11,7 @@
 // than it moves the further of them, so their chord is planned that much closer to the curve.
 
 import ./curve { position_of }
+import ./grid { Grid }
 import ./layout { Layout }
 import ./margins { Distance, Line, Margins, setting }
 import ./measure { Gauge }
@@ -50,6 +51,7 @@ fn Chord.room(self) -> F64 { min(@start.room, @end.knot.room) }
 
 pub type Planner {
   pub readonly gauge: Gauge,
+  grid: Grid?,
   pub readonly layout: Layout,
   stencil: Stencil,
   mask: Mask,
@@ -61,6 +63,7 @@ pub type Planner {
 
 pub fn Planner.new(
   take gauge: Gauge,
+  grid: Grid?,
   take layout: Layout,
   take stencil: Stencil,
   take mask: Mask,
@@ -69,7 +72,7 @@ pub fn Planner.new(
   most_per_edge = Size.largest() / max(layout.point_count, 1) - 1
   var ticks: List<Int> = [1]
   while ticks[0] <= most_per_edge / mask.arity { ticks.insert(0, ticks[0] * mask.arity) }
-  Planner { gauge, layout, stencil, mask, margins, ticks }
+  Planner { gauge, grid, layout, stencil, mask, margins, ticks }
 }
 
 pub fn Planner.position(self, knot: Knot) -> F64 {
@@ -84,7 +87,7 @@ pub fn Planner.trace(self, knot: Knot) -> Recipe? {
 // Returns a knot's blend of the measured parts, unless rounding takes it further from the plan
 // than the tolerance has room for.
 pub fn Planner.part_of(self, knot: Knot, recipe: Recipe) -> Point? {
-  part = @gauge.rounded(recipe.blend(@gauge.parts))
+  part = @gauge.narrowed(recipe.blend(@gauge.parts))
   if @off_plan(knot, part).length() <= value_share { part } else { none }
 }
 
@@ -209,10 +212,10 @@ fn is_near(error: F64, room: F64) -> Bool { error <= knot_share * room / chord_s
 // Returns the way from a knot to its sample on the grid. A sample that can't be made isn't moved,
 // since it's refused when it comes to be refined.
 fn Planner.grid_move(self, knot: Knot) -> Point {
-  if @gauge.steps is none { return Point.zero() }
+  grid = @grid else return Point.zero()
   recipe = @trace(knot) else return Point.zero()
   part = @part_of(knot, recipe) else return Point.zero()
-  @off_plan(knot, @gauge.on_grid(part, recipe.influences))
+  @off_plan(knot, grid.rounded(@gauge, part, recipe.influences))
 }
 
 // Rounding a sample to the grid comes out of its value's share first, and then out of its chords'.
@@ -222,7 +225,7 @@ fn room_after(moved: Point) -> F64 { chord_share - max(moved.length() - value_sh
 // only the room of a sample there, which may be at a tie on each axis that changes along the `way`
 // from the node to the knot. Returns none if the grid is too coarse to be sure of any room.
 fn Planner.room_at_node(self, moved: Point, way: Point) -> F64? {
-  half_step = 0.5 / F64(try @gauge.steps) / @gauge.tolerance
+  half_step = (try @grid).half_step() / @gauge.tolerance
   worst =
     by_axis(axis => if way.component(axis) == 0.0 { moved.component(axis) } else { half_step })
   if room_after(worst) > 0.0 { room_after(worst) } else { none }

@@ -9,9 +9,11 @@ fn planner_of(
   tolerance: F64,
   steps: Steps? = none,
 ) -> Planner {
-  gauge = Gauge { parts: values.map(value => value.coordinates()), is_f32: false, tolerance, steps }
+  gauge = Gauge { parts: values.map(value => value.coordinates()), is_f32: false, tolerance }
+  grid = steps.map(count => Grid { steps: count })
   layout = Layout(:closed, values.size, corners, 1, 0)
-  Planner(gauge, layout, Stencil(rule), Mask(rule), Margins(Mask(rule), 1, layout.has_corners()))
+  margins = Margins(Mask(rule), 1, layout.has_corners())
+  Planner(gauge, grid, layout, Stencil(rule), Mask(rule), margins)
 }
 
 fn places(knots: [Knot]) -> List<(Int, Int)> { knots.map(knot => (Int(knot.passes), knot.place)) }
