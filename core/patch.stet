@@ -50,12 +50,18 @@ pub data Stretch { passes: Int, from: Int, to: Int, start: Int?, end: Int? }
 
 // Returns the first and last places that the stretch depends on. A point past a corner is an image,
 // so the point that it mirrors counts too.
-pub fn Stretch.reach(self, mask: Mask) -> (Int, Int) {
+fn Stretch.reach(self, mask: Mask) -> (Int, Int) {
   (first, last) = (@from - mask.behind, @to + mask.ahead)
   (
     if @end is some(end) { min(first, 2 * end - last) } else { first },
     if @start is some(start) { max(last, 2 * start - first) } else { last },
   )
+}
+
+// Returns the first and last points that `Patch.new` asks for, before any pass.
+pub fn Stretch.originals(self, mask: Mask) -> (Int, Int) {
+  (low, high) = @reach(mask)
+  (max(low, @start else low).ceil_div(2), min(high, @end else high).floor_div(2))
 }
 
 pub type Patch {

@@ -45,10 +45,12 @@ test "a patch asks for just the points that shape its stretch, and none past a c
     (Rule.parse("0 0 1 0 0; 0 -2/5 1 2/5 0"), 0, [3, 4, 5, 6].list()),
   )
   var asked = List<Int>()
-  _ = Patch(Mask(rule), Stretch { passes: 0, from: 10, to: 12, start, end: 100 }, 0, place => {
+  stretch = Stretch { passes: 0, from: 10, to: 12, start, end: 100 }
+  _ = Patch(Mask(rule), stretch, 0, place => {
     asked.push(place / 2)
     Point.zero()
   })
 
   expect asked == expected
+  expect stretch.originals(Mask(rule)) == (asked[0], asked[asked.size - 1])
 }

@@ -49,6 +49,11 @@ data Chord { start: Knot, end: End, noise: F64 }
 
 fn Chord.room(self) -> F64 { min(@start.room, @end.knot.room) }
 
+// The stretches of the original chain that an edge is planned from: the whole edge, and the way
+// from each of its points to that point's first knot. A corner is its own knot, so it has no such
+// way.
+data Sources { edge: Stretch, start: Stretch?, end: Stretch? }
+
 pub type Planner {
   pub readonly gauge: Gauge,
   grid: Grid?,
@@ -103,12 +108,12 @@ pub fn Planner.knots(self, edge: Int, is_last: Bool, limit: Size) -> List<Knot> 
 
   claim if succeeds and @layout.is_fixed(edge) { result[0].passes == 0 }
 
-  span = @layout.span_of(edge)
-  if is_last { return [@first_knot(edge, span).knot] }
+  sources = @sources(edge)
+  if is_last { return [@first_knot(edge, sources.start).knot] }
 
-  patch = @originals(edge, 2, span)
-  start = @first_knot(edge, span).knot
-  var end = @first_knot(edge + 1, span)
+  patch = @originals(edge, sources.edge)
+  start = @first_knot(edge, sources.start).knot
+  var end = @first_knot(edge + 1, sources.end)
   shift = @gauge.seen_from(edge, @gauge.parts[(edge + 1) % @gauge.parts.size])
   (end.knot.point, end.approach) = (end.knot.point + shift, end.approach + shift)
 
@@ -117,28 +122,30 @@ pub fn Planner.knots(self, edge: Int, is_last: Bool, limit: Size) -> List<Knot> 
   knots
 }
 
-fn Planner.first_knot(self, edge: Int, span: Span?) -> End fails OutlineError {
-  if span is some(ends) and (edge == ends.from or edge == ends.to) {
-    _ = @part_at(edge)
-    knot = Knot { edge, passes: 0, place: 2 * edge, point: Point.zero() }
-    return End { knot, node: knot.place, approach: knot.point, error: 0.0 }
-  }
+// Returns the first and last of the originals that `knots` looks at. On a loop, they may be
+// numbered past its seam.
+fn Planner.points_shaping(self, edge: Int) -> (Int, Int) {
+  sources = @sources(edge)
 
-  patch = @originals(edge, @mask.parity(), span)
-  @settle(patch, edge, @margins.noise(patch))
+  // The way from the start is within the edge, but the way from the end may go on into the next.
+  (first, last) = sources.edge.originals(@mask)
+  way = sources.end else return (first, last)
+  (from, to) = way.originals(@mask)
+  (min(first, from), max(last, to))
 }
 
-// Returns the patch for so many places from an edge's start, before any pass.
-fn Planner.originals(self, edge: Int, length: Int, span: Span?) -> Patch fails OutlineError {
-  var spacing = 0.0
-  patch = Patch(@mask, stretch_from(edge, length, span), 0, place => {
-    part = @part_at(place / 2)
-    spacing = max(spacing, @gauge.spacing_at(part))
-    @gauge.seen_from(edge, part)
-  })
+fn Planner.sources(self, edge: Int) -> Sources {
+  span = @layout.span_of(edge)
+  Sources {
+    edge: stretch_from(edge, 2, span),
+    start: @way_to_knot(edge, span),
+    end: @way_to_knot(edge + 1, span),
+  }
+}
 
-  if spacing / 2.0 > value_share { fail :too_fine }
-  patch
+fn Planner.way_to_knot(self, point: Int, span: Span?) -> Stretch? {
+  is_corner = span is some(ends) and (point == ends.from or point == ends.to)
+  if is_corner { none } else { stretch_from(point, @mask.parity(), span) }
 }
 
 fn stretch_from(edge: Int, length: Int, span: Span?) -> Stretch {
@@ -151,17 +158,36 @@ fn stretch_from(edge: Int, length: Int, span: Span?) -> Stretch {
   }
 }
 
-// Returns the first nonlinear edge among the originals that `knots` looks at for this one. Those
-// include the ones for the next edge's first knot, which may lie half a step into that edge.
+fn Planner.first_knot(self, edge: Int, way: Stretch?) -> End fails OutlineError {
+  stretch = way else {
+    _ = @part_at(edge)
+    knot = Knot { edge, passes: 0, place: 2 * edge, point: Point.zero() }
+    return End { knot, node: knot.place, approach: knot.point, error: 0.0 }
+  }
+
+  patch = @originals(edge, stretch)
+  @settle(patch, edge, @margins.noise(patch))
+}
+
+// Returns the patch for a stretch of the original chain, as it's seen from an edge's start.
+fn Planner.originals(self, edge: Int, stretch: Stretch) -> Patch fails OutlineError {
+  var spacing = 0.0
+  patch = Patch(@mask, stretch, 0, place => {
+    part = @part_at(place / 2)
+    spacing = max(spacing, @gauge.spacing_at(part))
+    @gauge.seen_from(edge, part)
+  })
+
+  if spacing / 2.0 > value_share { fail :too_fine }
+  patch
+}
+
+// Returns the first nonlinear edge among the points that shape this one.
 pub fn Planner.nonlinear_edge_near(self, edge: Int) -> Int? {
   if @gauge.nonlinear_edges.is_empty() { return none }
 
-  span = @layout.span_of(edge)
-  overhang = if span?.to == edge + 1 { 0 } else { @mask.parity() }
-  (low, high) = stretch_from(edge, 2 + overhang, span).reach(@mask)
-  var from = low.ceil_div(2), to = high.floor_div(2)
-  if span is some(ends) { (from, to) = (max(from, ends.from), min(to, ends.to)) }
-  for near in from..to {
+  (first, last) = @points_shaping(edge)
+  for near in first..last {
     wrapped = near.floor_mod(@gauge.parts.size)
     if @gauge.nonlinear_edges.has(wrapped) { return wrapped }
   }
