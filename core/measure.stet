@@ -2,11 +2,7 @@
 
 import vectors { Vec2, Vec3, Vec4, vec2, vec3, vec4 }
 import ./blend { Blendable }
-import ./layout { Shape }
 import ./patch { Point }
-
-// How far the part of a blend may be from the same blend of the parts, in tolerances.
-const most_nonlinearity = 0.125
 
 pub trait Measurable: Blendable {
   // Returns the value's coordinates, padded with zeros.
@@ -70,39 +66,10 @@ Vec4<T: Float + Measurable> is Roundable {
 }
 
 // The measured parts of a chain's points, and how far off they may be.
-pub data Gauge {
-  parts: List<Point>,
-  is_f32: Bool,
-  tolerance: F64,
-  // The edges on which the parts can't stand for the whole values, each by its first point.
-  nonlinear_edges: Set<Int> = Set(),
-}
+pub data Gauge { parts: List<Point>, is_f32: Bool, tolerance: F64 }
 
 pub fn Gauge.new<T: Measurable>(parts: [T], tolerance: F64) -> Gauge {
   Gauge { parts: parts.map(part => part.coordinates()), is_f32: T.is_f32, tolerance }
-}
-
-// Measures a chain by a part of each value. The caller's closure can't be kept, so every edge is
-// checked now, though it's only held against the portions that it shapes.
-pub fn Gauge.by_part<T: Blendable, Part: Measurable>(
-  shape: Shape,
-  points: [T],
-  part: fn(T) -> Part,
-  tolerance: F64,
-) -> Gauge {
-  parts = points.map(part)
-  var gauge = Gauge(parts, tolerance)
-  for edge in 0..if shape == :open { points.size - 1 } else { points.size } {
-    next = (edge + 1) % points.size
-    for weights in [[2.0 / 3.0, 1.0 / 3.0], [1.0 / 3.0, 2.0 / 3.0]] {
-      found = part(T.blend([points[edge], points[next]], weights)).coordinates()
-      expected = Part.blend([parts[edge], parts[next]], weights).coordinates()
-      is_near = ((found - expected) / tolerance).length() <= most_nonlinearity  // NaN isn't.
-      if not is_near { gauge.nonlinear_edges.add(edge) }
-    }
-  }
-
-  gauge
 }
 
 // Returns the way from one of the chain's points to a part, in tolerances. Seen like this, a chain

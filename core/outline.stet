@@ -6,6 +6,7 @@ import ./curve { Sample, blended, original }
 import ./grid { Grid }
 import ./joining { closes_in }
 import ./layout { Layout, Shape }
+import ./linearity
 import ./margins { Margins }
 import ./measure { Gauge, Measurable }
 import ./outline_error { OutlineError }
@@ -15,7 +16,13 @@ import ./rule { Rule }
 import ./smoothness { find_convergence }
 import ./stencil { Stencil }
 
-pub type Outline<T: Blendable> { points: List<T>, shape: Shape, internal readonly planner: Planner }
+pub type Outline<T: Blendable> {
+  points: List<T>,
+  shape: Shape,
+  internal readonly planner: Planner,
+  // The edges on which a measured part failed its check.
+  nonlinear_edges: Set<Int>,
+}
   claim @planner.layout.point_count == @points.size
 
 // Outlines a chain of numbers or vectors with two ends, which stay fixed. So does each point whose
@@ -54,8 +61,7 @@ pub fn Outline.open_by<T: Blendable, Part: Measurable>(
   corners: [Int] = [],
   max_rows: Size = 4096,
 ) -> Outline<T> fails OutlineError {
-  gauge = Gauge.by_part(:open, points, part, tolerance)
-  Outline.of_shape(:open, points, gauge, rule, corners, max_rows)
+  Outline.by_part(:open, points, part, rule, tolerance, corners, max_rows)
 }
 
 // The same, for a loop.
@@ -67,8 +73,24 @@ pub fn Outline.closed_by<T: Blendable, Part: Measurable>(
   corners: [Int] = [],
   max_rows: Size = 4096,
 ) -> Outline<T> fails OutlineError {
-  gauge = Gauge.by_part(:closed, points, part, tolerance)
-  Outline.of_shape(:closed, points, gauge, rule, corners, max_rows)
+  Outline.by_part(:closed, points, part, rule, tolerance, corners, max_rows)
+}
+
+// The caller's closure can't be kept, so every edge is checked now, though it's only held against
+// the portions that it shapes.
+fn Outline.by_part<T: Blendable, Part: Measurable>(
+  shape: Shape,
+  take points: List<T>,
+  part: fn(T) -> Part,
+  rule: Rule,
+  tolerance: F64,
+  corners: [Int],
+  max_rows: Size,
+) -> Outline<T> fails OutlineError {
+  parts = points.map(part)
+  failing = linearity.nonlinear_edges(shape, points, parts, part, tolerance)
+  gauge = Gauge(parts, tolerance)
+  Outline.of_shape(shape, points, gauge, rule, corners, max_rows, nonlinear_edges: failing)
 }
 
 internal fn Outline.of_shape(
@@ -79,6 +101,7 @@ internal fn Outline.of_shape(
   corners: [Int],
   max_rows: Size,
   grid: Grid? = none,
+  take nonlinear_edges: Set<Int> = Set(),
 ) -> Outline<T> fails OutlineError {
   claim if succeeds {
     identical(result.points, old points)
@@ -100,7 +123,8 @@ internal fn Outline.of_shape(
 
   mask = Mask(rule)
   margins = Margins(mask, evidence.passes, layout.has_corners())
-  Outline { points, shape, planner: Planner(gauge, grid, layout, Stencil(rule), mask, margins) }
+  planner = Planner(gauge, grid, layout, Stencil(rule), mask, margins)
+  Outline { points, shape, planner, nonlinear_edges }
 }
 
 // Returns every sample, unless there are more than `max_samples`.
@@ -163,8 +187,17 @@ fn Outline.knots(self, edge: Int, limit: Size) -> List<Knot> fails OutlineError 
   @planner.knots(edge, @is_last(edge), limit)
 }
 
+// Returns the first nonlinear edge among the points that shape this one.
 fn Outline.nonlinear_edge_near(self, edge: Int) -> Int? {
-  if @is_last(edge) { none } else { @planner.nonlinear_edge_near(edge) }
+  if @nonlinear_edges.is_empty() or @is_last(edge) { return none }
+
+  (first, last) = @planner.points_shaping(edge)
+  for near in first..last {
+    wrapped = near.floor_mod(@points.size)
+    if @nonlinear_edges.has(wrapped) { return wrapped }
+  }
+
+  none
 }
 
 // An open chain's last point has a sample, but no edge starts there.

@@ -124,7 +124,7 @@ pub fn Planner.knots(self, edge: Int, is_last: Bool, limit: Size) -> List<Knot> 
 
 // Returns the first and last of the originals that `knots` looks at. On a loop, they may be
 // numbered past its seam.
-fn Planner.points_shaping(self, edge: Int) -> (Int, Int) {
+pub fn Planner.points_shaping(self, edge: Int) -> (Int, Int) {
   sources = @sources(edge)
 
   // The way from the start is within the edge, but the way from the end may go on into the next.
@@ -180,19 +180,6 @@ fn Planner.originals(self, edge: Int, stretch: Stretch) -> Patch fails OutlineEr
 
   if spacing / 2.0 > value_share { fail :too_fine }
   patch
-}
-
-// Returns the first nonlinear edge among the points that shape this one.
-pub fn Planner.nonlinear_edge_near(self, edge: Int) -> Int? {
-  if @gauge.nonlinear_edges.is_empty() { return none }
-
-  (first, last) = @points_shaping(edge)
-  for near in first..last {
-    wrapped = near.floor_mod(@gauge.parts.size)
-    if @gauge.nonlinear_edges.has(wrapped) { return wrapped }
-  }
-
-  none
 }
 
 fn Planner.part_at(self, point: Int) -> Point fails OutlineError {
