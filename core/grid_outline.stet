@@ -5,10 +5,10 @@ import ./curve { Sample }
 import ./grid { Grid, Steps }
 import ./layout { Shape }
 import ./measure { Gauge, Roundable }
-import ./outline { Outline, is_corner, point_count }
+import ./outline { Outline, default_max_samples, is_corner, point_count }
 import ./outline_error { OutlineError }
 import ./patch { Point }
-import ./rule { Rule }
+import ./rule { Rule, default_max_rows }
 
 pub type GridOutline<T: Roundable> { unrounded: Outline<T>, grid: Grid }
 
@@ -20,7 +20,7 @@ pub fn GridOutline.open(
   tolerance: F64,
   steps_per_unit: Int,
   corners: [Int] = [],
-  max_rows: Size = 4096,
+  max_rows: Size = default_max_rows,
 ) -> GridOutline<T> fails OutlineError {
   GridOutline.of_shape(:open, points, rule, tolerance, steps_per_unit, corners, max_rows)
 }
@@ -32,7 +32,7 @@ pub fn GridOutline.closed(
   tolerance: F64,
   steps_per_unit: Int,
   corners: [Int] = [],
-  max_rows: Size = 4096,
+  max_rows: Size = default_max_rows,
 ) -> GridOutline<T> fails OutlineError {
   GridOutline.of_shape(:closed, points, rule, tolerance, steps_per_unit, corners, max_rows)
 }
@@ -53,7 +53,8 @@ fn GridOutline.of_shape(
 }
 
 // Returns every sample, unless there are more than `max_samples`.
-pub fn GridOutline.all(self, max_samples: Size = 1_000_000) -> List<Sample<T>> fails OutlineError {
+pub fn GridOutline.all(self, max_samples: Size = default_max_samples) -> List<Sample<T>>
+    fails OutlineError {
   @round_all(@unrounded.all(max_samples))
 }
 
@@ -63,7 +64,7 @@ pub fn GridOutline.portion(
   self,
   from: Int,
   to: Int,
-  max_samples: Size = 1_000_000,
+  max_samples: Size = default_max_samples,
 ) -> List<Sample<T>> fails OutlineError {
   @round_all(@unrounded.portion(from, to, max_samples))
 }

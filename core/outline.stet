@@ -12,9 +12,12 @@ import ./measure { Gauge, Measurable }
 import ./outline_error { OutlineError }
 import ./patch { Mask }
 import ./planner { Knot, Planner }
-import ./rule { Rule }
+import ./rule { Rule, default_max_rows }
 import ./smoothness { find_convergence }
 import ./stencil { Stencil }
+
+// How many samples one call may return, unless the caller says otherwise.
+pub const default_max_samples: Size = 1_000_000
 
 pub type Outline<T: Blendable> {
   points: List<T>,
@@ -32,7 +35,7 @@ pub fn Outline.open<T: Measurable>(
   rule: Rule,
   tolerance: F64,
   corners: [Int] = [],
-  max_rows: Size = 4096,
+  max_rows: Size = default_max_rows,
 ) -> Outline<T> fails OutlineError {
   gauge = Gauge(points, tolerance)
   Outline.of_shape(:open, points, gauge, rule, corners, max_rows)
@@ -44,7 +47,7 @@ pub fn Outline.closed<T: Measurable>(
   rule: Rule,
   tolerance: F64,
   corners: [Int] = [],
-  max_rows: Size = 4096,
+  max_rows: Size = default_max_rows,
 ) -> Outline<T> fails OutlineError {
   gauge = Gauge(points, tolerance)
   Outline.of_shape(:closed, points, gauge, rule, corners, max_rows)
@@ -59,7 +62,7 @@ pub fn Outline.open_by<T: Blendable, Part: Measurable>(
   rule: Rule,
   tolerance: F64,
   corners: [Int] = [],
-  max_rows: Size = 4096,
+  max_rows: Size = default_max_rows,
 ) -> Outline<T> fails OutlineError {
   Outline.by_part(:open, points, part, rule, tolerance, corners, max_rows)
 }
@@ -71,7 +74,7 @@ pub fn Outline.closed_by<T: Blendable, Part: Measurable>(
   rule: Rule,
   tolerance: F64,
   corners: [Int] = [],
-  max_rows: Size = 4096,
+  max_rows: Size = default_max_rows,
 ) -> Outline<T> fails OutlineError {
   Outline.by_part(:closed, points, part, rule, tolerance, corners, max_rows)
 }
@@ -128,7 +131,8 @@ internal fn Outline.of_shape(
 }
 
 // Returns every sample, unless there are more than `max_samples`.
-pub fn Outline.all(self, max_samples: Size = 1_000_000) -> List<Sample<T>> fails OutlineError {
+pub fn Outline.all(self, max_samples: Size = default_max_samples) -> List<Sample<T>>
+    fails OutlineError {
   claim every point in 0..@points.size {
     if succeeds and is_corner(self, point) {
       at = count_before(self, point, max_samples)
@@ -143,8 +147,12 @@ pub fn Outline.all(self, max_samples: Size = 1_000_000) -> List<Sample<T>> fails
 
 // Returns the samples whose positions are from `from` up to but not including `to`, unless there
 // are more than `max_samples`. Only the points near those are looked at.
-pub fn Outline.portion(self, from: Int, to: Int, max_samples: Size = 1_000_000) -> List<Sample<T>>
-    fails OutlineError {
+pub fn Outline.portion(
+  self,
+  from: Int,
+  to: Int,
+  max_samples: Size = default_max_samples,
+) -> List<Sample<T>> fails OutlineError {
   claim succeeds
     == (0 <= from <= to <= @points.size
       and @has_plan(from, to, max_samples)

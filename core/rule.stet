@@ -3,6 +3,9 @@
 import ./fraction { Fraction, sums_to_one, total_is_one }
 import ./smoothness { Examination }
 
+// How far a rule is examined, unless the caller says otherwise.
+pub const default_max_rows: Size = 4096
+
 // The columns stand for neighboring points, and each row blends them into one new point. A pass
 // slides the table along the chain a point at a time, so it multiplies the points by the row count.
 pub type Rule { pub readonly rows: List<List<Fraction>> }
@@ -81,7 +84,7 @@ pub fn Rule.mask(self) -> List<Fraction> {
 //
 // Several passes amount to one of a larger table. The test always tries a single pass, and then as
 // many as keep that table within `max_rows`. More rows take longer, and may prove more.
-pub fn Rule.examine(self, max_rows: Size = 4096) -> Examination {
+pub fn Rule.examine(self, max_rows: Size = default_max_rows) -> Examination {
   smoothness.examine(self, max_rows)
 }
 
