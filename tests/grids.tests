@@ -195,6 +195,13 @@ test "a knot comes nearer to the curve if a level axis takes room at its node" {
   expect samples[1].influences.map(it => it.weight) == [1.0 / 16.0, 0.75, 3.0 / 16.0]
 }
 
+// In the second chain, the knot of an earlier pass would be rounded too far to leave any room.
+test "a knot is near enough for a tie at its node before it's rounded" {
+  (xs, x) = each(([5.0, 4.1, 3.0], 4.0), ([0.6, 3.0, 5.0], 3.0))
+  samples = GridOutline.open(xs.map(it => vec2(it, 0.3)), Rule.chaikin(), 0.6, 1).all()
+  expect samples.map(it => it.position) == [0.0, 1.125, 2.0] and samples[1].value == vec2(x, 0.0)
+}
+
 fn outline_of_three(
   is_closed: Bool,
   tolerance: F64,
