@@ -194,33 +194,62 @@ fn Planner.settle(self, take near: Patch, edge: Int, noise: F64) -> End fails Ou
 
   var patch = near
   loop {
-    Stretch { passes, from: node, .. } = patch.stretch
-    (place, steps) = (node + patch.first.floor_mod(2), patch.points.size - 1)
-    point = patch.polygon_at(place)
-    slope = (patch.points[steps] - patch.points[0]) / F64(max(2 * steps, 1))
-    approach = point - slope.scale(F64(place - node))
-    Distance { polygon, margin } = @margins.distance(patch, Line { start: approach, slope })
-    (error, way) = (polygon + margin, point - approach)
+    end = @end_of(patch, edge)
 
-    // Rounding a knot is slow, so that waits until it would do even if the grid didn't move it.
-    if is_near(error, @room_at_node(Point.zero(), way) else chord_share) or @is_deepest(patch) {
-      var knot = Knot { edge, passes, place, point }
-      moved = @grid_move(knot)
-      knot.room = room_after(moved)
-      if knot.room <= 0.0 { fail :grid_too_coarse }
-
-      room = min(knot.room, @room_at_node(moved, way) else knot.room)
-      if is_near(error, room) or @is_deepest(patch) {
-        return End { knot, node, approach, error: error + noise_after(passes, noise) }
-      }
+    // There's no pass after the deepest, so its point has to do, however far off it is.
+    found = if @is_deepest(patch) { room_beside(@grid_move(end.knot)) } else { @room_if_near(end) }
+    if found is some(room) {
+      error = end.error + noise_after(end.knot.passes, noise)
+      return End { ..end, knot: Knot { ..end.knot, room }, error }
     }
 
-    patch = patch.refined(@mask, @mask.arity * node, @mask.arity * node + @mask.parity())
+    node = @mask.arity * end.node
+    patch = patch.refined(@mask, node, node + @mask.parity())
   }
 }
 
-// If a grid leaves its chords less room, a knot has to be that much nearer to the curve.
-fn is_near(error: F64, room: F64) -> Bool { error <= knot_share * room / chord_share }
+// Takes the patch's own point as a knot. Its error leaves rounding out.
+fn Planner.end_of(self, patch: Patch, edge: Int) -> End {
+  Stretch { passes, from: node, .. } = patch.stretch
+  (place, steps) = (node + patch.first.floor_mod(2), patch.points.size - 1)
+  point = patch.polygon_at(place)
+  slope = (patch.points[steps] - patch.points[0]) / F64(max(2 * steps, 1))
+  approach = point - slope.scale(F64(place - node))
+  Distance { polygon, margin } = @margins.distance(patch, Line { start: approach, slope })
+  End { knot: Knot { edge, passes, place, point }, node, approach, error: polygon + margin }
+}
+
+// Returns the room that a knot leaves its chords, or none if it has to come nearer to the curve.
+//
+// On a grid, it has to be near enough for the room at its node as well as its own. However often
+// it's cut, the chord before a knot starts no later than the node, so it has only the room of a
+// sample there. Each test below is a rule, and leaving one out would change the samples.
+fn Planner.room_if_near(self, end: End) -> F64? fails OutlineError {
+  if not (end.error <= knot_share) { return none }
+  grid = @grid else return chord_share
+
+  // At the node, a sample may be at a tie on each axis that changes on the way to the knot. This
+  // comes first, so that the grid isn't refused for a knot that wouldn't have been kept.
+  (way, half_step) = (end.knot.point - end.approach, grid.half_step() / @gauge.tolerance)
+  ties = way.map(change => if change == 0.0 { 0.0 } else { half_step })
+  if end.is_too_far_for(ties) { return none }
+
+  // On the other axes, it's moved just as the knot is.
+  moved = @grid_move(end.knot)
+  room = room_beside(moved)
+  at_node = by_axis(axis => {
+    if way.component(axis) == 0.0 { moved.component(axis) } else { half_step }
+  })
+
+  if end.is_too_far_for(moved) or end.is_too_far_for(at_node) { none } else { room }
+}
+
+// If moving a sample leaves its chords less room, a knot has to be that much nearer to the curve.
+// A move that would leave none asks for nothing, since coming nearer couldn't help.
+fn End.is_too_far_for(self, moved: Point) -> Bool {
+  room = room_after(moved)
+  room > 0.0 and @error > knot_share * room / chord_share
+}
 
 // Returns the way from a knot to its sample on the grid. A sample that can't be made isn't moved,
 // since it's refused when it comes to be refined.
@@ -234,14 +263,11 @@ fn Planner.grid_move(self, knot: Knot) -> Point {
 // Rounding a sample to the grid comes out of its value's share first, and then out of its chords'.
 fn room_after(moved: Point) -> F64 { chord_share - max(moved.length() - value_share, 0.0) }
 
-// However often it's cut, the chord before a knot starts no later than the knot's node. So it has
-// only the room of a sample there, which may be at a tie on each axis that changes along the `way`
-// from the node to the knot. Returns none if the grid is too coarse to be sure of any room.
-fn Planner.room_at_node(self, moved: Point, way: Point) -> F64? {
-  half_step = (try @grid).half_step() / @gauge.tolerance
-  worst =
-    by_axis(axis => if way.component(axis) == 0.0 { moved.component(axis) } else { half_step })
-  if room_after(worst) > 0.0 { room_after(worst) } else { none }
+// The same, for a knot's own sample, which has to leave some room.
+fn room_beside(moved: Point) -> F64 fails OutlineError {
+  room = room_after(moved)
+  if room <= 0.0 { fail :grid_too_coarse }
+  room
 }
 
 // Adds the knots that are needed between the chord's own, which are at the two ends of the patch.
