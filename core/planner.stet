@@ -128,10 +128,8 @@ pub fn Planner.points_shaping(self, edge: Int) -> (Int, Int) {
   sources = @sources(edge)
 
   // The way from the start is within the edge, but the way from the end may go on into the next.
-  (first, last) = sources.edge.originals(@mask)
-  way = sources.end else return (first, last)
-  (from, to) = way.originals(@mask)
-  (min(first, from), max(last, to))
+  last = (sources.end else sources.edge)
+  Stretch { ..sources.edge, to: last.to }.originals(@mask)
 }
 
 fn Planner.sources(self, edge: Int) -> Sources {

@@ -83,14 +83,16 @@ fn Recipe.of_run(take run: Run, count: Size, cancelling: Set<Int>) -> Recipe? {
     }
   }
 
-  influences = run.merge(count, cancelling)
+  var influences = run.merge(count, cancelling)
 
   // The weights make the value and the influences are what's listed. Each sum rounds differently.
   if not (is_whole(run.weights.sum()) and is_whole(influences.sum(it => it.weight))) { return none }
 
   // If a rule goes around a loop to meet a lone original again, the points on the way don't count.
   if lone_point(influences) is some(point) {
-    return Recipe { influences: [Influence { point, weight: 1.0 }], weights: [], net: none }
+    influences.clear()
+    influences.push(Influence { point, weight: 1.0 })
+    return Recipe { influences, weights: [], net: none }
   }
 
   net = net_weights(run.weights, influences)
