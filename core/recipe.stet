@@ -69,8 +69,14 @@ pub fn Recipe.trace(
 pub fn Recipe.blend<T: Blendable>(self, points: [T]) -> T {
   if @influences is [only] { return points[only.point] }
 
-  values = List.filled_by(@weights.size, at => points[@influences[at % @influences.size].point])
+  values = in_laps(@influences.map(share => points[share.point]), @weights.size)
   if @net is some(net) { T.blend_laps(values, @weights, net) } else { T.blend(values, @weights) }
+}
+
+// Goes around the values again, until there are so many.
+fn in_laps<T: Blendable>(take values: List<T>, size: Size) -> List<T> {
+  for at in 0..size - values.size { values.push(values[at]) }
+  values
 }
 
 // `cancelling` has the points whose weights total zero by hand.
