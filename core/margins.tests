@@ -1,7 +1,6 @@
 import random
 import ../subdivide { Curve, Rule }
-import ../tests/joining { convergent_rule }
-import ../tests/samples { Known }
+import ../tests/support/rules { Known, convergent_rule }
 
 fn margins_of(rule: Rule) -> Margins {
   Margins(Mask(rule), rule.examine(max_rows: 16).evidence[0].passes, true)

@@ -1,7 +1,7 @@
 import random
 import ../subdivide { Curve }
-import ../tests/joining { convergent_rule }
-import ../tests/samples { Known, is_close }
+import ../tests/support/rules { Known, convergent_rule }
+import ../tests/support/samples { is_close }
 
 // Halves a random edge of an open chain again and again, and compares what's left with the curve.
 fn expect_same_as_curve(rule: Rule, edit rng: random.Rng) {

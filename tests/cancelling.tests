@@ -5,8 +5,10 @@ import random { Rng }
 import subdivide { Blendable, Curve, Fraction, GridOutline, Outline, Rule, Sample }
 import vectors { vec2, vec3, vec4 }
 import extra/space { Pose, Quat }
-import ./model { model }
-import ./samples { Chain, is_close }
+import ./support/chains { Chain }
+import ./support/model { model }
+import ./support/rules { cancelling_rule }
+import ./support/samples { is_close }
 
 fn shares<T: Blendable>(sample: Sample<T>) -> List<(Int, F64)> {
   sample.influences.map(share => (share.point, share.weight))
@@ -108,16 +110,6 @@ test "in an outline too, a point whose weights cancel isn't listed, and changes 
   points[2].y = 0.4
   rounded = at_two_thirds(GridOutline.open(points, rule, 0.15, 10).all())
   expect rounded.influences == sample.influences and rounded.value.y == 0.3
-}
-
-// Small numerators often cancel, and floats can't hold their thirds, fifths or sixths.
-pub fn cancelling_rule(edit rng: Rng) -> Rule {
-  (width, denominator) = (rng.between(2, 5), [3, 3, 5, 6][rng.below(4)])
-  Rule(List.filled_by(rng.between(2, 3), _ => {
-    var row = List.filled_by(width - 1, _ => rng.between(-2, 3))
-    row.insert(rng.below(width), denominator - row.sum())
-    row.map(numerator => Fraction { numerator, denominator })
-  }))
 }
 
 // Says whether a point has weight in each sample. By hand, a weight is a whole number over `whole`,

@@ -3,9 +3,8 @@
 import big { Integer }
 import random
 import subdivide { Curve, Rule }
-import ./cancelling { cancelling_rule }
-import ./model { centering, reach }
-import ./samples { Known, Table }
+import ./support/model { centering, reach }
+import ./support/rules { Known, Table, cancelling_rule }
 
 // All of the rule's weights share a denominator, and each pass's values are kept as numerators.
 data Exact { points: List<Int>, is_closed: Bool, rule: Rule, found: Map<(Int, Int), Integer> }

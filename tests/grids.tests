@@ -3,7 +3,7 @@
 import random
 import subdivide { Blendable, Curve, GridOutline, Outline, Rule, Sample }
 import vectors { Vec2, vec2, vec3, vec4 }
-import ./drawings { Drawing }
+import ./support/drawings { Drawing }
 
 type Point = Vec2<F64>
 

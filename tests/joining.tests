@@ -2,7 +2,7 @@
 
 import random { Rng }
 import subdivide { Curve, Fraction, Rule }
-import ./samples { Known }
+import ./support/rules { Known, convergent_rule }
 
 fn joins(rule: Rule, max_rows: Size = 4096) -> Bool { rule.examine(max_rows).joining() == :joins }
 
@@ -70,20 +70,6 @@ test "a gap is judged exactly, where floats would see it stay the same" {
 test "two examinations can be compared" {
   expect Rule.cubic().examine() == Rule.cubic().examine()
   expect Rule.cubic().examine() != Rule.chaikin().examine()
-}
-
-// Draws small tables, with zeros and negative weights anywhere, until one converges.
-pub fn convergent_rule(edit rng: Rng) -> Rule {
-  loop {
-    (width, denominator) = (rng.between(2, 5), rng.between(4, 9))
-    rule = Rule(List.filled_by(rng.between(2, 4), _ => {
-      var row = List.filled_by(width - 1, _ => if rng.chance(0.3) { 0 } else { rng.between(-3, 6) })
-      row.insert(rng.below(width), denominator - row.sum())
-      row.map(numerator => Fraction { numerator, denominator })
-    }))
-
-    if rule.examine(max_rows: 16).convergence() == :converges { return rule }
-  }
 }
 
 // The furthest that the points beside an end or a corner get from it, for any of these numbers of

@@ -2,8 +2,9 @@
 
 import random
 import subdivide { Curve, Fraction, Rule }
-import ./model { model }
-import ./samples { Known, is_close }
+import ./support/model { model }
+import ./support/rules { Known }
+import ./support/samples { is_close }
 
 type Count = Int where 2 <= it <= 24
 type Passes = Int where 4 <= it <= 10

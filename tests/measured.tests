@@ -4,8 +4,7 @@ import colors { Color }
 import random
 import subdivide { Outline, OutlineError, Rule }
 import vectors { Vec2, Vec3, vec2 }
-import ./drawings { Drawing }
-import ./tolerance { small_drawing }
+import ./support/drawings { Drawing, small_drawing }
 
 fn by_red(reds: [u8], tolerance: F64, corners: [Int] = []) -> Outline<Color> {
   tints = reds.map(red => colors.rgb(red, 0, 0))

@@ -4,7 +4,7 @@ import colors
 import subdivide { Blendable, GridOutline, Measurable, Outline, Rule, Sample }
 import vectors { Vec2, vec2, vec3 }
 import extra/space { Pose, Quat }
-import ./drawings { Drawing }
+import ./support/drawings { Drawing }
 
 type Point = Vec2<F64>
 

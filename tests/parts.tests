@@ -6,8 +6,10 @@ import subdivide { Blendable, Rule }
 import vectors { Vec4, vec2, vec3, vec4 }
 import extra/dual { Dual }
 import extra/space { Pose, Quat }
-import ./model { model }
-import ./samples { Chain, Known, Table, is_close }
+import ./support/chains { Chain }
+import ./support/model { model }
+import ./support/rules { Known, Table }
+import ./support/samples { is_close }
 
 fn coordinate(edit rng: Rng) -> F64 { F64(rng.between(-100, 100)) }
 

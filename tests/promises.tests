@@ -2,7 +2,9 @@
 
 import random
 import subdivide { Blendable, Curve, Fraction, Influence, Rule }
-import ./samples { Chain, Known, Table, is_close }
+import ./support/chains { Chain }
+import ./support/rules { Known, Table }
+import ./support/samples { is_close }
 
 test "a portion is a slice of the whole" (chain: Chain, drawn: Table, start: u16, count: u16) {
   curve = chain.curve(drawn.rule())

@@ -4,10 +4,8 @@ import random { Rng }
 import subdivide { Roundable, Sample }
 import vectors { Vec2, Vec4, vec2, vec4 }
 import ../core/grid { nearest_step }
-import ./drawings { Drawing }
-import ./joining { convergent_rule }
-import ./samples { Known }
-import ./tolerance { drawing_of, small_drawing }
+import ./support/drawings { Drawing, drawing_of, small_drawing }
+import ./support/rules { Known, convergent_rule }
 
 type Point = Vec2<F64>
 

@@ -1,5 +1,5 @@
 import subdivide { Convergence, Curve, Fraction, Rule, Smoothness }
-import ./samples { Known, Table }
+import ./support/rules { Known, Table }
 
 // These are the true numbers of continuous derivatives.
 table derivatives(known: Known) -> Int {

@@ -3,23 +3,10 @@
 import random { Rng }
 import subdivide { Fraction, Outline, Rule, Sample }
 import vectors { Vec2, vec2 }
-import ./drawings { Drawing }
-import ./joining { convergent_rule }
-import ./samples { Known }
+import ./support/drawings { Drawing, drawing_of, small_drawing }
+import ./support/rules { Known, convergent_rule }
 
 type Point = Vec2<F64>
-
-// Some chains are straight and even, so that nothing hides what the rule itself does to a line.
-pub fn drawing_of(take rule: Rule, edit rng: Rng, tolerance: F64) -> Drawing<Point> {
-  (count, is_straight) = (rng.between(1, 8), rng.chance(0.2))
-  points = List.filled_by(count, at => {
-    if is_straight { vec2(F64(at), 1.0) } else { vec2(rng.float(), rng.float()) * 4.0 }
-  })
-
-  joins = rule.examine().joining() == :joins
-  corners = List.filled_by(count, at => at).filter(_ => joins and rng.chance(0.2))
-  Drawing { points, is_closed: not joins or rng.chance(0.5), rule, tolerance, corners }
-}
 
 test "an outline under a well-known rule is all that it should be" (known: Known, seed: u64) {
   var rng = random.new(seed)
@@ -63,12 +50,6 @@ test "a rule may have many rows, and needs few more samples for it" {
   (rule, corners) = (quadratic(each(5, 6, 16, 101)), each(List<Int>(), [1, 2].list()))
   points: List<F64> = [0.0, 8.0, 8.0, 0.0]
   expect Drawing { points, is_closed: true, rule, tolerance: 0.01, corners }.checked().size <= 100
-}
-
-pub fn small_drawing(edit rng: Rng) -> Drawing<Point> {
-  texts = Known.all.map(known => known.text)
-    + ["0 1 0 0; -1/4 3/4 3/4 -1/4", "0 1 0; -2/5 1 2/5", "2/5 1 -2/5; 0 1 0", "7/8 1/8; 3/8 5/8"]
-  drawing_of(Rule.parse(texts[rng.below(texts.size)]), edit rng, 0.25)
 }
 
 test "a portion is a slice of the whole, and fits a limit just when it's no longer" (seed: u64) {

@@ -5,7 +5,8 @@ import random { Rng }
 import subdivide { Blendable, Curve, Rule }
 import vectors { Vec2, vec2, vec3, vec4 }
 import extra/space { Pose, Quat }
-import ./samples { Chain, Known }
+import ./support/chains { Chain }
+import ./support/rules { Known }
 
 fn midpoint<T: Blendable>(take a: T, take b: T) -> T {
   Curve<T>.open([a, b], Rule.cubic(), 1).at(1).value

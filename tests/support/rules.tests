@@ -1,13 +1,13 @@
-// Small rules and chains for generated tests.
+// The rules that tests share: nine well-known ones, and generators of others.
 
-import subdivide { Blendable, Curve, Denominator, Fraction, Rule }
+import random { Rng }
+import subdivide { Denominator, Fraction, Rule }
 
 type Numerator = Int where -3 <= it <= 8
 type Numerators = List<Numerator> where it.size <= 12
 type Arity = Int where 2 <= it <= 4
 type Width = Int where 1 <= it <= 5
 type Parts = Int where 4 <= it <= 9
-type Passes = Int where 0 <= it <= 3
 
 // Any small table, which will seldom be symmetric or converge.
 pub data Table { arity: Arity, width: Width, parts: Parts, numerators: Numerators }
@@ -27,30 +27,6 @@ pub fn Table.rule_over(self, denominator: Denominator) -> Rule {
   Rule(rows)
 }
 
-pub data Point { value: i8, is_corner: Bool }
-type Points = List<Point> where it.size <= 6
-pub data Chain { points: Points, is_closed: Bool, passes: Passes }
-
-pub fn Chain.values(self) -> List<F64> { @points.map(point => F64(point.value)) }
-
-pub fn Chain.marked(self) -> List<Int> {
-  List.filled_by(@points.size, at => at).filter(at => @points[at].is_corner)
-}
-
-pub fn Chain.is_fixed(self, at: Int) -> Bool {
-  @points[at].is_corner or (not @is_closed and (at == 0 or at == @points.size - 1))
-}
-
-pub fn Chain.curve(self, rule: Rule) -> Curve<F64> { @curve_of(@values(), rule) }
-
-pub fn Chain.curve_of<T: Blendable>(self, values: [T], rule: Rule) -> Curve<T> {
-  if @is_closed {
-    Curve.closed(copy values, rule, @passes, @marked())
-  } else {
-    Curve.open(copy values, rule, @passes, @marked())
-  }
-}
-
 // These are symmetric, with two to four rows, and with new points both on and between the old.
 pub table Known   | text: Str {
   chaikin         | "3/4 1/4; 1/4 3/4"
@@ -66,4 +42,26 @@ pub table Known   | text: Str {
 
 pub fn Known.rule(self) -> Rule { Rule.parse(@text) }
 
-pub fn is_close(a: F64, b: F64) -> Bool { (a - b).abs() <= 1e-9 * (1.0 + b.abs()) }
+// Draws small tables, with zeros and negative weights anywhere, until one converges.
+pub fn convergent_rule(edit rng: Rng) -> Rule {
+  loop {
+    (width, denominator) = (rng.between(2, 5), rng.between(4, 9))
+    rule = Rule(List.filled_by(rng.between(2, 4), _ => {
+      var row = List.filled_by(width - 1, _ => if rng.chance(0.3) { 0 } else { rng.between(-3, 6) })
+      row.insert(rng.below(width), denominator - row.sum())
+      row.map(numerator => Fraction { numerator, denominator })
+    }))
+
+    if rule.examine(max_rows: 16).convergence() == :converges { return rule }
+  }
+}
+
+// Small numerators often cancel, and floats can't hold their thirds, fifths or sixths.
+pub fn cancelling_rule(edit rng: Rng) -> Rule {
+  (width, denominator) = (rng.between(2, 5), [3, 3, 5, 6][rng.below(4)])
+  Rule(List.filled_by(rng.between(2, 3), _ => {
+    var row = List.filled_by(width - 1, _ => rng.between(-2, 3))
+    row.insert(rng.below(width), denominator - row.sum())
+    row.map(numerator => Fraction { numerator, denominator })
+  }))
+}

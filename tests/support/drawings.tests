@@ -1,8 +1,9 @@
-// Checks an outline against curves that are made with passes.
+// Generates outlines, and checks them against curves that are made with passes.
 
 import random { Rng }
 import subdivide { Blendable, Curve, GridOutline, Measurable, Outline, Roundable, Rule, Sample }
-import vectors { Vec4 }
+import vectors { Vec2, Vec4, vec2 }
+import ./rules { Known }
 
 // Everything that an outline is made from.
 pub data Drawing<T: Blendable> {
@@ -12,6 +13,24 @@ pub data Drawing<T: Blendable> {
   tolerance: F64,
   corners: List<Int> = [],
   max_rows: Size = 4096,
+}
+
+// Some chains are straight and even, so that nothing hides what the rule itself does to a line.
+pub fn drawing_of(take rule: Rule, edit rng: Rng, tolerance: F64) -> Drawing<Vec2<F64>> {
+  (count, is_straight) = (rng.between(1, 8), rng.chance(0.2))
+  points = List.filled_by(count, at => {
+    if is_straight { vec2(F64(at), 1.0) } else { vec2(rng.float(), rng.float()) * 4.0 }
+  })
+
+  joins = rule.examine().joining() == :joins
+  corners = List.filled_by(count, at => at).filter(_ => joins and rng.chance(0.2))
+  Drawing { points, is_closed: not joins or rng.chance(0.5), rule, tolerance, corners }
+}
+
+pub fn small_drawing(edit rng: Rng) -> Drawing<Vec2<F64>> {
+  texts = Known.all.map(known => known.text)
+    + ["0 1 0 0; -1/4 3/4 3/4 -1/4", "0 1 0; -2/5 1 2/5", "2/5 1 -2/5; 0 1 0", "7/8 1/8; 3/8 5/8"]
+  drawing_of(Rule.parse(texts[rng.below(texts.size)]), edit rng, 0.25)
 }
 
 pub fn Drawing.outline<T: Measurable>(self) -> Outline<T> {

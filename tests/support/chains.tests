@@ -1,0 +1,29 @@
+// Small chains for generated tests of curves.
+
+import subdivide { Blendable, Curve, Rule }
+
+type Passes = Int where 0 <= it <= 3
+
+pub data Original { value: i8, is_corner: Bool }
+type Originals = List<Original> where it.size <= 6
+pub data Chain { points: Originals, is_closed: Bool, passes: Passes }
+
+pub fn Chain.values(self) -> List<F64> { @points.map(point => F64(point.value)) }
+
+pub fn Chain.marked(self) -> List<Int> {
+  List.filled_by(@points.size, at => at).filter(at => @points[at].is_corner)
+}
+
+pub fn Chain.is_fixed(self, at: Int) -> Bool {
+  @points[at].is_corner or (not @is_closed and (at == 0 or at == @points.size - 1))
+}
+
+pub fn Chain.curve(self, rule: Rule) -> Curve<F64> { @curve_of(@values(), rule) }
+
+pub fn Chain.curve_of<T: Blendable>(self, values: [T], rule: Rule) -> Curve<T> {
+  if @is_closed {
+    Curve.closed(copy values, rule, @passes, @marked())
+  } else {
+    Curve.open(copy values, rule, @passes, @marked())
+  }
+}
