@@ -1,4 +1,6 @@
-// Refines a million points at once, and a few from deep inside a long chain with many corners.
+// Times the largest curves and examinations. It refines a million points under the four-point rule,
+// a million under a rule whose weights cancel, and some from deep inside a long chain with many
+// corners. Then it searches 65,536 rows for smoothness, and a table of 501 columns for joining.
 
 import subdivide { Curve, Rule }
 import vectors { vec2 }

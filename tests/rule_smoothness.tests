@@ -1,3 +1,5 @@
+// Whether a rule's verdicts on convergence and smoothness can be trusted.
+
 import subdivide { Convergence, Curve, Fraction, Rule, Smoothness }
 import ./support/rules { Known, Table }
 

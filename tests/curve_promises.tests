@@ -1,4 +1,4 @@
-// The rules in NOTES.md, and some harms that mustn't happen, on generated chains.
+// What's promised of curves, and some harms that mustn't happen, on generated chains.
 
 import random
 import subdivide { Blendable, Curve, Fraction, Influence, Rule }

@@ -1,4 +1,4 @@
-// Examples that were worked out by hand.
+// Curves whose points were worked out by hand.
 
 import subdivide { Curve, CurveError, Influence, Rule }
 

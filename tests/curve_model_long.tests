@@ -1,4 +1,4 @@
-// Longer chains and more passes than the other generated tests have time for.
+// Compares curves with the model, on longer chains and more passes than other tests have time for.
 
 import random
 import subdivide { Curve, Fraction, Rule }
