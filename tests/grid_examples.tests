@@ -3,11 +3,10 @@
 import random
 import subdivide { Blendable, Curve, GridOutline, Outline, Rule, Sample }
 import vectors { Vec2, vec2, vec3, vec4 }
+import ./support/chains { square }
 import ./support/drawings { Drawing }
 
 type Point = Vec2<F64>
-
-const square: List<Point> = [vec2(0.0, 0.0), vec2(8.0, 0.0), vec2(8.0, 8.0), vec2(0.0, 8.0)]
 
 fn straight() -> Rule { Rule.parse("1 0; 1/2 1/2") }
 

@@ -2,13 +2,46 @@
 
 import colors { Color }
 import random
-import subdivide { Outline, OutlineError, Rule }
-import vectors { Vec2, Vec3, vec2 }
+import subdivide { Blendable, Outline, OutlineError, Rule, Sample }
+import vectors { Vec2, Vec3, vec2, vec3 }
+import extra/space { Pose, Quat }
+import ./support/chains { square }
 import ./support/drawings { Drawing, small_drawing }
 
 fn by_red(reds: [u8], tolerance: F64, corners: [Int] = []) -> Outline<Color> {
   tints = reds.map(red => colors.rgb(red, 0, 0))
   Outline.open_by(tints, tint => F64(tint.red()), Rule.chaikin(), tolerance, corners)
+}
+
+fn positions<T: Blendable>(samples: [Sample<T>]) -> List<F64> { samples.map(it => it.position) }
+
+test "poses are sampled where their places would be, and keep their headings" {
+  poses = List.filled_by(4, at => Pose {
+    turn: Quat.from_rotation_vector(vec3(0.0, 0.0, (90.0 * F64(at)).to_radians())),
+    at: vec3(square[at].x, square[at].y, 0.0),
+  })
+
+  samples = Outline.closed_by(poses, pose => pose.at, Rule.chaikin(), 0.01).all()
+  expect positions(samples) == positions(Outline.closed(square, Rule.chaikin(), 0.01).all())
+
+  drawing = Drawing { points: poses, is_closed: true, rule: Rule.chaikin(), tolerance: 0.01 }
+  expect samples.all(sample => drawing.has_refined_point(sample))
+}
+
+// Between these opacities, each blend that's checked is a whole number.
+test "samples are chosen by the originals' parts alone, and with their own precision" {
+  tints = [0, 255, 42].map(alpha => colors.rgb(40, 0, 200).with_alpha(u8(alpha)))
+  samples = Outline.open_by(tints, tint => F64(tint.alpha()), Rule.cubic(), 0.01).all()
+  expect positions(samples)
+    == positions(Outline<F64>.open([0.0, 255.0, 42.0], Rule.cubic(), 0.01).all())
+  expect Outline.open_by(tints, tint => F32(tint.red()), Rule.cubic(), 1e-6).all() fails :too_fine
+}
+
+test "a coordinate that isn't measured needn't be finite" {
+  points = square.map(point => vec2(point.x, F64.nan()))
+  samples = Outline.closed_by(points, point => point.x, Rule.cubic(), 0.01).all()
+  expect samples.map(it => it.value.x)
+    == Outline.closed(square.map(point => point.x), Rule.cubic(), 0.01).all().map(it => it.value)
 }
 
 test "a color's channel is refused if it blends too differently from a number" {

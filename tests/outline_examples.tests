@@ -4,11 +4,11 @@ import colors
 import subdivide { Blendable, GridOutline, Measurable, Outline, Rule, Sample }
 import vectors { Vec2, vec2, vec3 }
 import extra/space { Pose, Quat }
+import ./support/chains { square }
 import ./support/drawings { Drawing }
+import ./support/rules { Known }
 
 type Point = Vec2<F64>
-
-const square: List<Point> = [vec2(0.0, 0.0), vec2(8.0, 0.0), vec2(8.0, 8.0), vec2(0.0, 8.0)]
 
 fn closed<T: Measurable>(take points: List<T>, take rule: Rule, tolerance: F64) -> Drawing<T> {
   Drawing { points, is_closed: true, rule, tolerance }
@@ -34,37 +34,6 @@ test "a square under Chaikin's rule" {
     (0.5, vec2(4.0, 0.0)),
     (3.75, vec2(0.25, 2.25)),
   ])
-}
-
-fn positions<T: Blendable>(samples: [Sample<T>]) -> List<F64> { samples.map(it => it.position) }
-
-test "poses are sampled where their places would be, and keep their headings" {
-  poses = List.filled_by(4, at => Pose {
-    turn: Quat.from_rotation_vector(vec3(0.0, 0.0, (90.0 * F64(at)).to_radians())),
-    at: vec3(square[at].x, square[at].y, 0.0),
-  })
-
-  samples = Outline.closed_by(poses, pose => pose.at, Rule.chaikin(), 0.01).all()
-  expect positions(samples) == positions(Outline.closed(square, Rule.chaikin(), 0.01).all())
-
-  drawing = Drawing { points: poses, is_closed: true, rule: Rule.chaikin(), tolerance: 0.01 }
-  expect samples.all(sample => drawing.has_refined_point(sample))
-}
-
-// Between these opacities, each blend that's checked is a whole number.
-test "samples are chosen by the originals' parts alone, and with their own precision" {
-  tints = [0, 255, 42].map(alpha => colors.rgb(40, 0, 200).with_alpha(u8(alpha)))
-  samples = Outline.open_by(tints, tint => F64(tint.alpha()), Rule.cubic(), 0.01).all()
-  expect positions(samples)
-    == positions(Outline<F64>.open([0.0, 255.0, 42.0], Rule.cubic(), 0.01).all())
-  expect Outline.open_by(tints, tint => F32(tint.red()), Rule.cubic(), 1e-6).all() fails :too_fine
-}
-
-test "a coordinate that isn't measured needn't be finite" {
-  points = square.map(point => vec2(point.x, F64.nan()))
-  samples = Outline.closed_by(points, point => point.x, Rule.cubic(), 0.01).all()
-  expect samples.map(it => it.value.x)
-    == Outline.closed(square.map(point => point.x), Rule.cubic(), 0.01).all().map(it => it.value)
 }
 
 fn spike() -> Drawing<Point> {
@@ -211,4 +180,54 @@ test "a high limit on the search doesn't slow an outline that doesn't need it" {
 
   on_grid = GridOutline.open(points, rule, 0.1, 1000, max_rows: max_rows).all()
   expect on_grid.size == 8 and on_grid == GridOutline.open(points, rule, 0.1, 1000).all()
+}
+
+test "a curve that overshoots the largest float is refused" {
+  most = F32.max_value()
+  expect Outline<F32>.open([0.0, most, most, 0.0], Rule.four_point(), 1e36).all() fails :too_fine
+}
+
+test "a straight, even chain needs no more samples than it has points" {
+  (rule, tolerance) = (each(Known.all).rule(), each(1.0, 1e-9))
+  line = List.filled_by(12, at => vec2(F64(at), 3.0))
+  expect Outline.open(line, rule, tolerance, corners: [4, 5]).all().size == line.size
+}
+
+test "a rule that slides its curve along needs few samples for that" {
+  line = List.filled_by(60, at => F64(at))
+  expect Outline.open(line, Rule.parse("7/8 1/8; 3/8 5/8"), 1e-6).portion(20, 40).size == 20
+}
+
+test "a rule that's slow to settle is outlined as finely as the passes allow" {
+  rule = Rule.parse(each("19/20 1/20; 17/20 3/20", "1 0; 1/10 9/10"))
+  _ = Drawing<F64> { points: [0.0, 1.0, 0.0], is_closed: false, rule, tolerance: 0.02 }.checked()
+}
+
+test "a tolerance is too fine if no curve has passes enough for it" {
+  (half, whole) = (1 << 61, 1 << 62)
+  text = each("1 0; 1/1000 999/1000", "0 1 0; -{half - 1}/{whole} 1 {half - 1}/{whole}")
+  expect Outline<F64>.open([0.0, 1.0, 1.0, 0.0], Rule.parse(text), 0.1).all() fails :too_fine
+}
+
+test "a tolerance that does at the start of a chain may be too fine for the positions further on" {
+  sawtooth = List.filled_by(100_000, at => F64(at % 100) + 1e-8 * F64(at % 2))
+  outline = Outline.open(sawtooth, Known.ternary_between.rule(), 1e-10)
+  expect outline.portion(50, 51).size > 1 and outline.portion(99_050, 99_051) fails :too_fine
+}
+
+test "a corner that isn't a point is refused" {
+  corner = each(-1, 2)
+  expect Outline<F64>.open([0.0, 1.0], Rule.cubic(), 1.0, [corner]) fails :no_such_point(corner)
+}
+
+test "the caller's limit bounds the search for both verdicts" {
+  values: List<F64> = [0.0, 1.0, 0.0]
+  fractal = Rule.parse("0 1 0 0; -1/4 3/4 3/4 -1/4")
+  expect Outline.closed(values, fractal, 0.1, max_rows: 2) fails :not_proved_to_converge
+  expect Outline.closed(values, fractal, 0.1, max_rows: 4).all()
+    == Outline.closed(values, fractal, 0.1).all()
+
+  rule = Rule.parse("0 0 3/4 1/4; 1/4 0 -1/8 7/8; 1/8 3/8 0 1/2; 1/4 -1/8 0 7/8")
+  expect Outline.open(values, rule, 1.0) fails :not_proved_to_join
+  expect Outline.open(values, rule, 1.0, max_rows: 16_384).all().size >= 3
 }

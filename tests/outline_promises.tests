@@ -1,4 +1,4 @@
-// What's promised of outlines, on generated rules and chains and at the limits of floats.
+// What's promised of outlines, on generated rules and chains.
 
 import random { Rng }
 import subdivide { Fraction, Outline, Rule, Sample }
@@ -115,56 +115,6 @@ test "F32s are within a tolerance of a few of their steps, or else refused" (
   _ = drawing.checked(seed)
   expect Drawing { ..drawing, is_closed: true, tolerance: 0.4 * rng.float() + 0.01 }.outline()
     .all() fails :too_fine
-}
-
-test "a curve that overshoots the largest float is refused" {
-  most = F32.max_value()
-  expect Outline<F32>.open([0.0, most, most, 0.0], Rule.four_point(), 1e36).all() fails :too_fine
-}
-
-test "a straight, even chain needs no more samples than it has points" {
-  (rule, tolerance) = (each(Known.all).rule(), each(1.0, 1e-9))
-  line = List.filled_by(12, at => vec2(F64(at), 3.0))
-  expect Outline.open(line, rule, tolerance, corners: [4, 5]).all().size == line.size
-}
-
-test "a rule that slides its curve along needs few samples for that" {
-  line = List.filled_by(60, at => F64(at))
-  expect Outline.open(line, Rule.parse("7/8 1/8; 3/8 5/8"), 1e-6).portion(20, 40).size == 20
-}
-
-test "a rule that's slow to settle is outlined as finely as the passes allow" {
-  rule = Rule.parse(each("19/20 1/20; 17/20 3/20", "1 0; 1/10 9/10"))
-  _ = Drawing<F64> { points: [0.0, 1.0, 0.0], is_closed: false, rule, tolerance: 0.02 }.checked()
-}
-
-test "a tolerance is too fine if no curve has passes enough for it" {
-  (half, whole) = (1 << 61, 1 << 62)
-  text = each("1 0; 1/1000 999/1000", "0 1 0; -{half - 1}/{whole} 1 {half - 1}/{whole}")
-  expect Outline<F64>.open([0.0, 1.0, 1.0, 0.0], Rule.parse(text), 0.1).all() fails :too_fine
-}
-
-test "a tolerance that does at the start of a chain may be too fine for the positions further on" {
-  sawtooth = List.filled_by(100_000, at => F64(at % 100) + 1e-8 * F64(at % 2))
-  outline = Outline.open(sawtooth, Known.ternary_between.rule(), 1e-10)
-  expect outline.portion(50, 51).size > 1 and outline.portion(99_050, 99_051) fails :too_fine
-}
-
-test "a corner that isn't a point is refused" {
-  corner = each(-1, 2)
-  expect Outline<F64>.open([0.0, 1.0], Rule.cubic(), 1.0, [corner]) fails :no_such_point(corner)
-}
-
-test "the caller's limit bounds the search for both verdicts" {
-  values: List<F64> = [0.0, 1.0, 0.0]
-  fractal = Rule.parse("0 1 0 0; -1/4 3/4 3/4 -1/4")
-  expect Outline.closed(values, fractal, 0.1, max_rows: 2) fails :not_proved_to_converge
-  expect Outline.closed(values, fractal, 0.1, max_rows: 4).all()
-    == Outline.closed(values, fractal, 0.1).all()
-
-  rule = Rule.parse("0 0 3/4 1/4; 1/4 0 -1/8 7/8; 1/8 3/8 0 1/2; 1/4 -1/8 0 7/8")
-  expect Outline.open(values, rule, 1.0) fails :not_proved_to_join
-  expect Outline.open(values, rule, 1.0, max_rows: 16_384).all().size >= 3
 }
 
 // Only a change to what's sampled may alter these. They're as they were before there were grids,

@@ -1,6 +1,9 @@
-// Small chains for generated tests of curves.
+// The chains that tests share: a square, and small ones that are generated.
 
 import subdivide { Blendable, Curve, Rule }
+import vectors { Vec2, vec2 }
+
+pub const square: List<Vec2<F64>> = [vec2(0.0, 0.0), vec2(8.0, 0.0), vec2(8.0, 8.0), vec2(0.0, 8.0)]
 
 type Passes = Int where 0 <= it <= 3
 
