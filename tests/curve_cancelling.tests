@@ -8,11 +8,7 @@ import extra/space { Pose, Quat }
 import ./support/chains { Chain }
 import ./support/model { model }
 import ./support/rules { cancelling_rule }
-import ./support/samples { is_close }
-
-fn shares<T: Blendable>(sample: Sample<T>) -> List<(Int, F64)> {
-  sample.influences.map(share => (share.point, share.weight))
-}
+import ./support/samples { is_close, shares }
 
 fn expect_shares(sample: Sample<F64>, expected: [(Int, F64)]) {
   expect sample.influences.map(share => share.point) == expected.map(((point, _)) => point)

@@ -1,28 +1,23 @@
 // Curves whose points were worked out by hand.
 
 import subdivide { Curve, CurveError, Influence, Rule }
-
-fn values(curve: Curve<F64>) -> List<F64> { curve.all().map(sample => sample.value) }
-
-fn shares(curve: Curve<F64>, index: Int) -> List<(Int, F64)> {
-  curve.at(index).influences.map(share => (share.point, share.weight))
-}
+import ./support/samples { shares, values }
 
 test "Chaikin's rule cuts each edge at its quarters" {
   curve = Curve<F64>.closed([0.0, 4.0, 12.0], Rule.chaikin(), 1)
-  expect values(curve) == [1.0, 3.0, 6.0, 10.0, 9.0, 3.0]
+  expect values(curve.all()) == [1.0, 3.0, 6.0, 10.0, 9.0, 3.0]
   expect curve.all().map(sample => sample.position) == [0.25, 0.75, 1.25, 1.75, 2.25, 2.75]
 }
 
 test "the cubic rule moves each point and adds the midpoints" {
   curve = Curve<F64>.closed([0.0, 8.0, 16.0], Rule.cubic(), 1)
-  expect values(curve) == [3.0, 4.0, 8.0, 12.0, 13.0, 8.0]
+  expect values(curve.all()) == [3.0, 4.0, 8.0, 12.0, 13.0, 8.0]
   expect curve.all().map(sample => sample.position) == [0.0, 0.5, 1.0, 1.5, 2.0, 2.5]
 }
 
 test "the four-point rule keeps each point" {
   curve = Curve<F64>.closed([0.0, 16.0, 0.0, 0.0], Rule.four_point(), 1)
-  expect values(curve) == [0.0, 9.0, 16.0, 9.0, 0.0, -1.0, 0.0, -1.0]
+  expect values(curve.all()) == [0.0, 9.0, 16.0, 9.0, 0.0, -1.0, 0.0, -1.0]
 }
 
 test "a table gives the same curve whichever row it starts with, and however it's padded" {
@@ -57,46 +52,46 @@ test "a table may balance further off than an Int can say" {
 
 test "a point lists the originals that it's blended from" {
   curve = Curve<F64>.closed([0.0; 9].list(), Rule.chaikin(), 2)
-  expect shares(curve, 0) == [(8, 1.0 / 16.0), (0, 0.75), (1, 3.0 / 16.0)]
-  expect shares(curve, 5) == [(1, 0.625), (2, 0.375)]
+  expect shares(curve.at(0)) == [(8, 1.0 / 16.0), (0, 0.75), (1, 3.0 / 16.0)]
+  expect shares(curve.at(5)) == [(1, 0.625), (2, 0.375)]
 }
 
 test "a point with no weight is listed only if it lies between two that have some" {
   rule = Rule.parse("1/2 0 1/2; 0 1/2 1/2")
   open = Curve<F64>.open([0.0; 3].list(), rule, 1)
-  expect shares(open, 2) == [(0, 0.5), (1, 0.0), (2, 0.5)]
-  expect shares(open, 1) == [(0, 0.5), (1, 0.5)]
-  expect shares(Curve<F64>.closed([0.0; 3].list(), rule, 1), 0) == [(2, 0.5), (0, 0.0), (1, 0.5)]
+  expect shares(open.at(2)) == [(0, 0.5), (1, 0.0), (2, 0.5)]
+  expect shares(open.at(1)) == [(0, 0.5), (1, 0.5)]
+  expect shares(Curve<F64>.closed([0.0; 3].list(), rule, 1).at(0)) == [(2, 0.5), (0, 0.0), (1, 0.5)]
 }
 
 test "a point whose weights cancel over two passes is listed in its place" {
   rule = Rule.parse("-7/128 105/128 35/128 -5/128; -5/128 35/128 105/128 -7/128")
-  expect shares(Curve<F64>.open([0.0; 4].list(), rule, 2), 4)
+  expect shares(Curve<F64>.open([0.0; 4].list(), rule, 2).at(4))
     == [(0, 221.0 / 2048.0), (1, 3689.0 / 4096.0), (2, 0.0), (3, -35.0 / 4096.0)]
 }
 
 test "a value that comes from one original lists only that one" {
   pair = Curve<F64>.closed([3.0, 7.0], Rule.parse("1/2 0 1/2; 0 1/2 1/2"), 1)
-  expect pair.at(0).value == 7.0 and shares(pair, 0) == [(1, 1.0)]
+  expect pair.at(0).value == 7.0 and shares(pair.at(0)) == [(1, 1.0)]
 
   line = Curve<F64>.open([0.0, 1.0, 2.0, 3.0, 4.0], Rule.four_point(), 1)
-  expect line.at(4).value == 2.0 and shares(line, 4) == [(2, 1.0)]
+  expect line.at(4).value == 2.0 and shares(line.at(4)) == [(2, 1.0)]
 }
 
 test "a point with a tiny weight still counts, and is listed" {
   whole = 1 << 62
   rule = Rule.parse("1 0; {whole - 1}/{whole} 1/{whole}")
   curve = Curve<F64>.open([0.0, F64(whole)], rule, 1)
-  expect curve.at(1).value == 1.0 and shares(curve, 1) == [(0, 1.0), (1, 1.0 / F64(whole))]
+  expect curve.at(1).value == 1.0 and shares(curve.at(1)) == [(0, 1.0), (1, 1.0 / F64(whole))]
 }
 
 test "a point that's met twice around a small loop is listed once" {
   curve = Curve<F64>.closed([0.0; 3].list(), Rule.four_point(), 1)
-  expect shares(curve, 1) == [(2, -0.125), (0, 0.5625), (1, 0.5625)]
+  expect shares(curve.at(1)) == [(2, -0.125), (0, 0.5625), (1, 0.5625)]
 }
 
 test "no passes leave the chain as it was, and an empty chain stays empty" {
-  expect values(Curve<F64>.closed([1.0, 2.0], Rule.chaikin(), 0)) == [1.0, 2.0]
+  expect values(Curve<F64>.closed([1.0, 2.0], Rule.chaikin(), 0).all()) == [1.0, 2.0]
   expect Curve<F64>.closed([], Rule.chaikin(), 3).all().is_empty()
 }
 
@@ -126,30 +121,30 @@ test "a point or a portion outside the curve is refused" {
 
 test "an open chain keeps its ends" {
   points: List<F64> = [0.0, 8.0, 0.0]
-  expect values(Curve.open(points, Rule.chaikin(), 1)) == [0.0, 2.0, 6.0, 6.0, 2.0, 0.0]
-  expect values(Curve.open(points, Rule.cubic(), 1)) == [0.0, 4.0, 6.0, 4.0, 0.0]
-  expect values(Curve.open(points, Rule.four_point(), 1)) == [0.0, 5.0, 8.0, 5.0, 0.0]
+  expect values(Curve.open(points, Rule.chaikin(), 1).all()) == [0.0, 2.0, 6.0, 6.0, 2.0, 0.0]
+  expect values(Curve.open(points, Rule.cubic(), 1).all()) == [0.0, 4.0, 6.0, 4.0, 0.0]
+  expect values(Curve.open(points, Rule.four_point(), 1).all()) == [0.0, 5.0, 8.0, 5.0, 0.0]
 }
 
 test "a corner stays sharp, however it's listed" {
   corners: List<Int> = each([1].list(), [2, 1, 1, 0].list())
   curve = Curve<F64>.open([0.0, 8.0, 0.0], Rule.chaikin(), 1, corners)
-  expect values(curve) == [0.0, 2.0, 6.0, 8.0, 6.0, 2.0, 0.0]
+  expect values(curve.all()) == [0.0, 2.0, 6.0, 8.0, 6.0, 2.0, 0.0]
   expect curve.all().map(sample => sample.position) == [0.0, 0.25, 0.75, 1.0, 1.25, 1.75, 2.0]
   expect [0, 1, 2].map(point => curve.index_of(point)) == [0, 3, 6]
-  expect shares(curve, 3) == [(1, 1.0)]
+  expect shares(curve.at(3)) == [(1, 1.0)]
 }
 
 test "a loop with one corner is rounded across its seam" {
   curve = Curve<F64>.closed([8.0, 0.0, 16.0], Rule.cubic(), 1, corners: [1])
-  expect values(curve) == [8.0, 4.0, 0.0, 8.0, 13.0, 12.0]
+  expect values(curve.all()) == [8.0, 4.0, 0.0, 8.0, 13.0, 12.0]
 }
 
 test "influences cross a loop's seam, and stop at the corners on either side of it" {
   curve = Curve<F64>.closed([0.0; 7].list(), Rule.four_point(), 1, corners: [1, 5])
-  expect shares(curve, 1) == [(6, -0.0625), (0, 0.625), (1, 0.4375)]
-  expect shares(curve, 11) == [(5, 0.4375), (6, 0.625), (0, -0.0625)]
-  expect shares(curve, 13) == [(5, -0.0625), (6, 0.5625), (0, 0.5625), (1, -0.0625)]
+  expect shares(curve.at(1)) == [(6, -0.0625), (0, 0.625), (1, 0.4375)]
+  expect shares(curve.at(11)) == [(5, 0.4375), (6, 0.625), (0, -0.0625)]
+  expect shares(curve.at(13)) == [(5, -0.0625), (6, 0.5625), (0, 0.5625), (1, -0.0625)]
 }
 
 test "evenly spaced points stay evenly spaced up to the ends" {
@@ -160,12 +155,12 @@ test "evenly spaced points stay evenly spaced up to the ends" {
 
 test "an open chain of one point or none stays as it is" {
   rule = each(Rule.chaikin(), Rule.cubic())
-  expect values(Curve<F64>.open([7.0], rule, 3)) == [7.0]
+  expect values(Curve<F64>.open([7.0], rule, 3).all()) == [7.0]
   expect Curve<F64>.open([], rule, 3).all().is_empty()
 }
 
 test "an edge may have 2^56 points and no more, even if the chain has no edges" {
-  expect values(Curve<F64>.open([7.0], Rule.cubic(), 56)) == [7.0]
+  expect values(Curve<F64>.open([7.0], Rule.cubic(), 56).all()) == [7.0]
   expect Curve<F64>.open([7.0], Rule.cubic(), 57) fails :too_many_points
 }
 
@@ -194,7 +189,7 @@ test "weights that floats can't hold are refused, and not turned into wrong valu
 
   // This one diverges too, but slowly enough to draw.
   jagged = Curve.open(flat, Rule.parse("0 1 0 0; -2/3 7/6 7/6 -2/3"), 8)
-  expect values(jagged).all(value => (value - 5.0).abs() < 1e-9)
+  expect values(jagged.all()).all(value => (value - 5.0).abs() < 1e-9)
 }
 
 test "weights that would swamp a value are refused, even if floats hold them exactly" {

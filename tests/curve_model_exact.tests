@@ -3,6 +3,7 @@
 import big { Integer }
 import random
 import subdivide { Curve, Rule }
+import ./support/chains { open_or_closed }
 import ./support/model { centering, reach }
 import ./support/rules { Known, Table, cancelling_rule }
 
@@ -68,12 +69,7 @@ test "a value is right to a millionth of the largest point, or else it's refused
   for passes in 1..=44 {
     // Any deeper, a position would be too rounded to tell the model which point is meant.
     if rule.rows.size.pow(passes) > 1 << 44 { break }
-    curve = if is_closed {
-      Curve.closed(values, rule, passes)
-    } else {
-      Curve.open(values, rule, passes)
-    }
-
+    curve = open_or_closed(values, is_closed, rule, passes)
     sample = curve.at(rng.below(curve.size())) catch :lost_precision(_) { continue }
     at = (sample.position * F64(2 * rule.rows.size.pow(passes))).round().to_int()
       else panic("it fits")
@@ -90,12 +86,7 @@ test "at any depth, a point with no weight by hand has none" (
   var rng = random.new(seed)
   (rule, passes) = (cancelling_rule(edit rng), rng.between(1, 24))
   values = List.filled(count, 0.0)
-  curve = if is_closed {
-    Curve.closed(values, rule, passes)
-  } else {
-    Curve.open(values, rule, passes)
-  }
-
+  curve = open_or_closed(values, is_closed, rule, passes)
   index = (curve.index_of(rng.below(count)) + rng.between(-4, 4)).floor_mod(curve.size())
   sample = curve.at(index) catch :lost_precision(_) { return }
   at = (sample.position * F64(2 * rule.rows.size.pow(passes))).round().to_int()

@@ -2,6 +2,7 @@
 
 import random
 import subdivide { Curve, Fraction, Rule }
+import ./support/chains { open_or_closed }
 import ./support/model { model }
 import ./support/rules { Known }
 import ./support/samples { is_close }
@@ -24,12 +25,7 @@ fn expect_same_as_model(chain: LongChain, rule: Rule) {
   values = List.filled_by(chain.count, _ => 200.0 * rng.float() - 100.0)
   corners = List.filled_by(chain.count, at => at).filter(_ => rng.chance(chain.corners.chance))
 
-  curve = if chain.is_closed {
-    Curve.closed(values, rule, passes, corners)
-  } else {
-    Curve.open(values, rule, passes, corners)
-  }
-
+  curve = open_or_closed(values, chain.is_closed, rule, passes, corners)
   expected = model(values, chain.is_closed, corners, rule, passes)
   expect curve.size() == expected.size
   for at, sample in curve.all() {

@@ -1,16 +1,15 @@
 // Outlines on a grid, whose samples were worked out beforehand.
 
 import random
-import subdivide { Blendable, Curve, GridOutline, Outline, Rule, Sample }
+import subdivide { Curve, GridOutline, Outline, Rule, Sample }
 import vectors { Vec2, vec2, vec3, vec4 }
 import ./support/chains { square }
 import ./support/drawings { Drawing }
+import ./support/samples { shares, values }
 
 type Point = Vec2<F64>
 
 fn straight() -> Rule { Rule.parse("1 0; 1/2 1/2") }
-
-fn values<T: Blendable>(samples: [Sample<T>]) -> List<T> { samples.map(it => it.value) }
 
 fn rounded(point: Point, steps: F64) -> Point {
   vec2((point.x * steps).round(), (point.y * steps).round()) / steps
@@ -37,7 +36,7 @@ test "tenths are the floats that are written that way, in either size" {
   points = [vec2(0.0, 0.0), vec2(1.234, 0.26), vec2(2.071, -0.349), vec2(3.0, 0.0)]
   samples = GridOutline.open(points, Rule.four_point(), 5.0, 10).all()
   expect values(samples) == [vec2(0.0, 0.0), vec2(1.2, 0.3), vec2(2.1, -0.3), vec2(3.0, 0.0)]
-  expect samples[1].influences.map(it => (it.point, it.weight)) == [(1, 1.0)]
+  expect shares(samples[1]) == [(1, 1.0)]
 
   narrow = GridOutline.open(points.map(it => it.to_f32()), Rule.four_point(), 5.0, 10).all()
   expect values(narrow)
@@ -177,7 +176,7 @@ test "a point with no weight doesn't stop the others from sharing a coordinate" 
     GridOutline<F64>.closed([0.85, 1.0, 0.85], Rule.parse("0 1 0; 2/5 0 3/5"), 0.2, 10).all()
   expect values(samples) == [0.8, 1.0, 0.8, 0.8]
   expect samples.map(it => it.position) == [0.0, 1.0, 1.5, 2.0]
-  expect samples[2].influences.map(it => (it.point, it.weight)) == [(0, 0.4), (1, 0.0), (2, 0.6)]
+  expect shares(samples[2]) == [(0, 0.4), (1, 0.0), (2, 0.6)]
 }
 
 test "a chord is cut if it strays between its last node and its knot" {

@@ -2,18 +2,17 @@
 
 import colors { Color }
 import random
-import subdivide { Blendable, Outline, OutlineError, Rule, Sample }
+import subdivide { Outline, OutlineError, Rule }
 import vectors { Vec2, Vec3, vec2, vec3 }
 import extra/space { Pose, Quat }
 import ./support/chains { square }
 import ./support/drawings { Drawing, small_drawing }
+import ./support/samples { positions }
 
 fn by_red(reds: [u8], tolerance: F64, corners: [Int] = []) -> Outline<Color> {
   tints = reds.map(red => colors.rgb(red, 0, 0))
   Outline.open_by(tints, tint => F64(tint.red()), Rule.chaikin(), tolerance, corners)
 }
-
-fn positions<T: Blendable>(samples: [Sample<T>]) -> List<F64> { samples.map(it => it.position) }
 
 test "poses are sampled where their places would be, and keep their headings" {
   poses = List.filled_by(4, at => Pose {

@@ -24,9 +24,19 @@ pub fn Chain.is_fixed(self, at: Int) -> Bool {
 pub fn Chain.curve(self, rule: Rule) -> Curve<F64> { @curve_of(@values(), rule) }
 
 pub fn Chain.curve_of<T: Blendable>(self, values: [T], rule: Rule) -> Curve<T> {
-  if @is_closed {
-    Curve.closed(copy values, rule, @passes, @marked())
+  open_or_closed(values, @is_closed, rule, @passes, @marked())
+}
+
+pub fn open_or_closed<T: Blendable>(
+  values: [T],
+  is_closed: Bool,
+  rule: Rule,
+  passes: Size,
+  corners: [Int] = [],
+) -> Curve<T> {
+  if is_closed {
+    Curve.closed(copy values, rule, passes, corners)
   } else {
-    Curve.open(copy values, rule, @passes, @marked())
+    Curve.open(copy values, rule, passes, corners)
   }
 }

@@ -3,7 +3,9 @@
 import random { Rng }
 import subdivide { Blendable, Curve, GridOutline, Measurable, Outline, Roundable, Rule, Sample }
 import vectors { Vec2, Vec4, vec2 }
+import ./chains { open_or_closed }
 import ./rules { Known }
+import ./samples { shares }
 
 // Everything that an outline is made from.
 pub data Drawing<T: Blendable> {
@@ -55,11 +57,7 @@ pub fn Drawing.is_fixed_at(self, position: F64) -> Bool {
 }
 
 fn Drawing.curve(self, passes: Size) -> Curve<T> {
-  if @is_closed {
-    Curve.closed(@points, @rule, passes, @corners)
-  } else {
-    Curve.open(@points, @rule, passes, @corners)
-  }
+  open_or_closed(@points, @is_closed, @rule, passes, @corners)
 }
 
 fn Drawing.most_passes(self) -> Size {
@@ -162,7 +160,7 @@ pub fn Drawing.checked<T: Measurable + Equal>(self, seed: u64 = 1) -> List<Sampl
 
     sample = samples[samples.partition_point(it => it.position < F64(point))]
     expect sample.value == @points[point] and sample.position == F64(point)
-    expect sample.influences.map(share => (share.point, share.weight)) == [(point, 1.0)]
+    expect shares(sample) == [(point, 1.0)]
   }
 
   if count == 0 { return samples }
