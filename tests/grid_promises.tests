@@ -1,48 +1,13 @@
 // What's promised of outlines on a grid, on generated rules and chains.
 
 import random { Rng }
-import subdivide { Roundable, Sample }
-import vectors { Vec2, Vec4, vec2, vec4 }
+import vectors { Vec4, vec2, vec4 }
 import ../core/grid { nearest_step }
-import ./support/drawings { Drawing, drawing_of, small_drawing }
+import ./support/drawings {
+  Drawing, checks_lopsided, drawing_of, expect_portion_is_a_slice, is_rounded_from, small_drawing,
+  tolerance_for,
+}
 import ./support/rules { Known, convergent_rule }
-
-type Point = Vec2<F64>
-
-// Each coordinate is on a step, and within half a step of the refined point's.
-fn is_rounded_from<T: Roundable>(sample: Sample<T>, refined: Sample<T>, steps: Int) -> Bool {
-  (found, source) = (sample.value.coordinates(), refined.value.coordinates())
-  on_steps = found.map(it => (it * F64(steps)).round() / F64(steps))
-  epsilon = if T.is_f32 { F64(F32.epsilon()) } else { F64.epsilon() }
-  reach = 0.5 / F64(steps) + epsilon * max(found.max_abs_component(), source.max_abs_component())
-  sample.position == refined.position
-    and sample.influences == refined.influences
-    and found == T.from_coordinates(on_steps).coordinates()
-    and (found - source).max_abs_component() <= reach
-}
-
-fn expect_promises<T: Roundable + Equal>(drawing: Drawing<T>, steps: Int, edit rng: Rng) {
-  samples = drawing.on_grid(steps).all()
-  for point, value in drawing.points {
-    first = samples[samples.partition_point(it => it.position < F64(point))]
-    expect first.position < F64(point + 1)
-    expect not drawing.is_fixed_at(F64(point))
-      or (first.position, first.value) == (F64(point), value)
-  }
-
-  for _ in 0..6 {
-    sample = samples[rng.below(samples.size)]
-    expect drawing.is_fixed_at(sample.position)
-      or drawing.has_point_near(sample.position, refined => is_rounded_from(sample, refined, steps))
-  }
-
-  expect drawing.worst_error(samples, edit rng) <= 1.0
-}
-
-// Returns a tolerance of which rounding can take up to this share.
-fn tolerance_for(share: F64, steps: Int, axes: Int) -> F64 {
-  F64(axes).sqrt() / 2.0 / F64(steps) / share
-}
 
 test "a grid that takes up to nine tenths of the tolerance isn't refused, and keeps to it" (
   known: Known,
@@ -51,42 +16,28 @@ test "a grid that takes up to nine tenths of the tolerance isn't refused, and ke
   var rng = random.new(seed)
   (steps, share) = (rng.between(1, 200), [0.9, 0.05 + 0.85 * rng.float()][rng.below(2)])
   drawing = drawing_of(known.rule(), edit rng, tolerance_for(share, steps, 2))
-  expect_promises(drawing, steps, edit rng)
+  _ = drawing.checked(seed, steps)
 
   Drawing { points, is_closed, rule, corners, .. } = drawing
   (numbers, tolerance) = (points.map(it => F32(it.x - 2.0)), tolerance_for(share, steps, 1))
-  expect_promises(Drawing { points: numbers, is_closed, rule, tolerance, corners }, steps, edit rng)
+  _ = Drawing { points: numbers, is_closed, rule, tolerance, corners }.checked(seed, steps)
 
   fours = points.map(it => vec4(it.x, -it.y, rng.float(), -rng.float()))
   wide = Drawing { points: fours, is_closed, rule, tolerance: 2.0 * tolerance, corners }
-  expect_promises(wide, steps, edit rng)
-}
-
-// Returns false if it's refused.
-fn checks_lopsided(seed: u64) -> Bool {
-  var rng = random.new(seed)
-  (rule, steps) = (convergent_rule(edit rng), rng.between(1, 20))
-  drawing = drawing_of(rule, edit rng, tolerance_for(0.1 + 1.2 * rng.float(), steps, 2))
-  _ = drawing.on_grid(steps).all(max_samples: 3000) catch :grid_too_coarse
-      | :too_fine
-      | :too_many_samples(_) {
-    return false
-  }
-
-  expect_promises(drawing, steps, edit rng)
-  true
+  _ = wide.checked(seed, steps)
 }
 
 test "under a lopsided rule, even a coarser grid keeps to the tolerance, or is refused" (
   seed: u64,
 ) {
-  _ = checks_lopsided(seed)
+  _ = checks_lopsided(seed, has_grid: true)
 }
 
 // A sixth of these rules are too rough even with no grid, and a third of the grids may be too
 // coarse.
 test "of a hundred such outlines, most are made" {
-  expect List.filled_by(100, seed => checks_lopsided(u64(seed))).count(it => it) >= 58
+  expect List.filled_by(100, seed => checks_lopsided(u64(seed), has_grid: true)).count(it => it)
+    >= 58
 }
 
 test "far from zero, floats and the grid both round, and together keep to the tolerance" (
@@ -97,10 +48,10 @@ test "far from zero, floats and the grid both round, and together keep to the to
   Drawing { points, is_closed, rule, corners, .. } = copy drawing
   far = points.map(point => (point * 10.0 + vec2(1e6, 1e6)).to_f32())
   narrow = Drawing { points: far, is_closed, rule, tolerance: 0.5 + rng.float(), corners }
-  expect_promises(narrow, rng.between(2, 40), edit rng)
+  _ = narrow.checked(seed, rng.between(2, 40))
 
   for edit point in drawing.points { point += vec2(1e12, -1e12) }
-  expect_promises(drawing, rng.between(90, 1000), edit rng)
+  _ = drawing.checked(seed, rng.between(90, 1000))
 }
 
 test "a fine grid just rounds the samples that there would be without it" (seed: u64) {
@@ -120,16 +71,7 @@ test "a fine grid just rounds the samples that there would be without it" (seed:
 test "a portion on a grid is a slice of the whole, and fits a limit just when it's no longer" (
   seed: u64,
 ) {
-  var rng = random.new(seed)
-  drawing = small_drawing(edit rng)
-  from = rng.between(0, drawing.points.size)
-  to = rng.between(from, drawing.points.size)
-  outline = drawing.on_grid(4)
-  slice = outline.all().filter(sample => F64(from) <= sample.position < F64(to))
-  expect outline.portion(from, to, max_samples: slice.size) == slice
-  if slice.size > 0 {
-    expect outline.portion(from, to, max_samples: slice.size - 1) fails :too_many_samples(_)
-  }
+  expect_portion_is_a_slice(seed, steps: 4)
 }
 
 test "on a grid, moving the points beyond two corners changes nothing between them" (seed: u64) {

@@ -1,12 +1,12 @@
 // What's promised of outlines, on generated rules and chains.
 
 import random { Rng }
-import subdivide { Fraction, Outline, Rule, Sample }
-import vectors { Vec2, vec2 }
-import ./support/drawings { Drawing, drawing_of, small_drawing }
+import subdivide { Fraction, Rule, Sample }
+import vectors { vec2 }
+import ./support/drawings {
+  Drawing, checks_lopsided, drawing_of, expect_portion_is_a_slice, small_drawing,
+}
 import ./support/rules { Known, convergent_rule }
-
-type Point = Vec2<F64>
 
 test "an outline under a well-known rule is all that it should be" (known: Known, seed: u64) {
   var rng = random.new(seed)
@@ -14,25 +14,13 @@ test "an outline under a well-known rule is all that it should be" (known: Known
   _ = drawing_of(known.rule(), edit rng, tolerance).checked(seed)
 }
 
-// Returns false if the rule is too rough to outline in a few thousand samples, or in floats at all.
-fn checks_lopsided(seed: u64) -> Bool {
-  var rng = random.new(seed)
-  (rule, tolerance) = (convergent_rule(edit rng), 0.1.pow(2.0 * rng.float() - 0.5))
-  drawing = drawing_of(rule, edit rng, tolerance)
-  _ = drawing.outline().all(max_samples: 3000) catch :too_fine | :too_many_samples(_) {
-    return false
-  }
-
-  _ = drawing.checked(seed)
-  true
-}
-
 test "so is one under a lopsided rule, or else it's refused" (seed: u64) {
-  _ = checks_lopsided(seed)
+  _ = checks_lopsided(seed, has_grid: false)
 }
 
 test "of two hundred lopsided rules, most are outlined" {
-  expect List.filled_by(200, seed => checks_lopsided(u64(seed))).count(it => it) >= 165
+  expect List.filled_by(200, seed => checks_lopsided(u64(seed), has_grid: false)).count(it => it)
+    >= 165
 }
 
 // Makes Chaikin's curve, with any number of rows.
@@ -53,16 +41,7 @@ test "a rule may have many rows, and needs few more samples for it" {
 }
 
 test "a portion is a slice of the whole, and fits a limit just when it's no longer" (seed: u64) {
-  var rng = random.new(seed)
-  drawing = small_drawing(edit rng)
-  from = rng.between(0, drawing.points.size)
-  to = rng.between(from, drawing.points.size)
-  outline = drawing.outline()
-  slice = outline.all().filter(sample => F64(from) <= sample.position < F64(to))
-  expect outline.portion(from, to, max_samples: slice.size) == slice
-  if slice.size > 0 {
-    expect outline.portion(from, to, max_samples: slice.size - 1) fails :too_many_samples(_)
-  }
+  expect_portion_is_a_slice(seed, steps: none)
 }
 
 test "moving the points on one side of two corners changes nothing on the other" (seed: u64) {
@@ -117,9 +96,10 @@ test "F32s are within a tolerance of a few of their steps, or else refused" (
     .all() fails :too_fine
 }
 
-// Only a change to what's sampled may alter these. They're as they were before there were grids,
-// apart from the last bits of four values, in which a corner's two weights cancel around a loop.
-test "with no grid, outlines are what they were, to the last bit" {
+// Other tests allow any samples that keep the promises. This one notices any change to which
+// samples are chosen, or to a bit of their values, positions or influences. So a change that's only
+// meant to tidy or speed up the code mustn't alter the digest.
+test "sixty outlines with no grid keep their samples, to the last bit" {
   var count = 0, digest: u64 = 0
   for seed in 0..60 {
     var rng = random.new(u64(seed))

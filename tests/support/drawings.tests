@@ -4,7 +4,7 @@ import random { Rng }
 import subdivide { Blendable, Curve, GridOutline, Measurable, Outline, Roundable, Rule, Sample }
 import vectors { Vec2, Vec4, vec2 }
 import ./chains { open_or_closed }
-import ./rules { Known }
+import ./rules { Known, convergent_rule }
 import ./samples { shares }
 
 // Everything that an outline is made from.
@@ -35,6 +35,11 @@ pub fn small_drawing(edit rng: Rng) -> Drawing<Vec2<F64>> {
   drawing_of(Rule.parse(texts[rng.below(texts.size)]), edit rng, 0.25)
 }
 
+// Returns a tolerance of which rounding to a grid can take up to this share.
+pub fn tolerance_for(share: F64, steps: Int, axes: Int) -> F64 {
+  F64(axes).sqrt() / 2.0 / F64(steps) / share
+}
+
 pub fn Drawing.outline<T: Measurable>(self) -> Outline<T> {
   if @is_closed {
     Outline.closed(@points, @rule, @tolerance, @corners, @max_rows)
@@ -49,6 +54,22 @@ pub fn Drawing.on_grid<T: Roundable>(self, steps: Int) -> GridOutline<T> {
   } else {
     GridOutline.open(@points, @rule, @tolerance, steps, @corners, @max_rows)
   }
+}
+
+// These two are on a grid if they're given its steps.
+fn Drawing.all<T: Roundable>(self, steps: Int?) -> List<Sample<T>> {
+  if steps is some(count) { @on_grid(count).all() } else { @outline().all() }
+}
+
+fn Drawing.portion<T: Roundable>(
+  self,
+  steps: Int?,
+  from: Int,
+  to: Int,
+  limit: Size,
+) -> List<Sample<T>> {
+  count = steps else return @outline().portion(from, to, limit)
+  @on_grid(count).portion(from, to, limit)
 }
 
 pub fn Drawing.is_fixed_at(self, position: F64) -> Bool {
@@ -133,7 +154,7 @@ pub fn Drawing.has_refined_point<T: Blendable + Equal>(self, sample: Sample<T>) 
 }
 
 // Some curve of the same chain has a point beside this position that's as wanted.
-pub fn Drawing.has_point_near(self, position: F64, is_wanted: fn(Sample<T>) -> Bool) -> Bool {
+fn Drawing.has_point_near(self, position: F64, is_wanted: fn(Sample<T>) -> Bool) -> Bool {
   edge = position.to_int() else return false
   for passes in 0..=@most_passes() {
     curve = @curve(passes)
@@ -144,20 +165,33 @@ pub fn Drawing.has_point_near(self, position: F64, is_wanted: fn(Sample<T>) -> B
   false
 }
 
-// Expects all that's promised of a whole outline, and returns it.
-pub fn Drawing.checked<T: Measurable + Equal>(self, seed: u64 = 1) -> List<Sample<T>> {
+// Each coordinate is on a step, and within half a step of the refined point's.
+pub fn is_rounded_from<T: Roundable>(sample: Sample<T>, refined: Sample<T>, steps: Int) -> Bool {
+  (found, source) = (sample.value.coordinates(), refined.value.coordinates())
+  on_steps = found.map(it => (it * F64(steps)).round() / F64(steps))
+  epsilon = if T.is_f32 { F64(F32.epsilon()) } else { F64.epsilon() }
+  reach = 0.5 / F64(steps) + epsilon * max(found.max_abs_component(), source.max_abs_component())
+  sample.position == refined.position
+    and sample.influences == refined.influences
+    and found == T.from_coordinates(on_steps).coordinates()
+    and (found - source).max_abs_component() <= reach
+}
+
+// Expects all that's promised of a whole outline, on a grid if it's given steps, and returns it.
+pub fn Drawing.checked<T: Roundable + Equal>(
+  self,
+  seed: u64 = 1,
+  steps: Int? = none,
+) -> List<Sample<T>> {
   var rng = random.new(seed)
-  (samples, count) = (@outline().all(), @points.size)
+  (samples, count) = (@all(steps), @points.size)
   for at in 1..samples.size { expect samples[at - 1].position < samples[at].position }
 
   var edges = samples.map(sample => sample.position.floor())
   edges.dedup()
   expect edges == List.filled_by(count, edge => F64(edge))
   for point in 0..count {
-    if not (@corners.has(point) or (not @is_closed and (point == 0 or point == count - 1))) {
-      continue
-    }
-
+    if not @is_fixed_at(F64(point)) { continue }
     sample = samples[samples.partition_point(it => it.position < F64(point))]
     expect sample.value == @points[point] and sample.position == F64(point)
     expect shares(sample) == [(point, 1.0)]
@@ -165,7 +199,49 @@ pub fn Drawing.checked<T: Measurable + Equal>(self, seed: u64 = 1) -> List<Sampl
 
   if count == 0 { return samples }
   expect @is_closed or samples[samples.size - 1].position == F64(count - 1)
-  for _ in 0..3 { expect @has_refined_point(samples[rng.below(samples.size)]) }
+  for _ in 0..6 {
+    sample = samples[rng.below(samples.size)]
+    if steps is some(per_unit) and not @is_fixed_at(sample.position) {
+      expect @has_point_near(sample.position, refined => is_rounded_from(sample, refined, per_unit))
+    } else {
+      expect @has_refined_point(sample)
+    }
+  }
+
   expect @worst_error(samples, edit rng) <= 1.0
   samples
+}
+
+// Checks an outline under a generated rule. Returns false if the rule is too rough to outline in a
+// few thousand samples, or in floats at all, or if there's a grid and it's too coarse.
+pub fn checks_lopsided(seed: u64, has_grid: Bool) -> Bool {
+  var rng = random.new(seed)
+  rule = convergent_rule(edit rng)
+  steps: Int? = if has_grid { rng.between(1, 20) } else { none }
+  tolerance = match steps {
+    some(count) => tolerance_for(0.1 + 1.2 * rng.float(), count, 2)
+    none => 0.1.pow(2.0 * rng.float() - 0.5)
+  }
+
+  drawing = drawing_of(rule, edit rng, tolerance)
+  _ = drawing.portion(steps, 0, drawing.points.size, 3000) catch e {
+    expect e is :too_fine | :too_many_samples(_) or (has_grid and e == :grid_too_coarse)
+    return false
+  }
+
+  _ = drawing.checked(seed, steps)
+  true
+}
+
+// It also has to fit a limit just when it has no more samples than that.
+pub fn expect_portion_is_a_slice(seed: u64, steps: Int?) {
+  var rng = random.new(seed)
+  drawing = small_drawing(edit rng)
+  from = rng.between(0, drawing.points.size)
+  to = rng.between(from, drawing.points.size)
+  slice = drawing.all(steps).filter(sample => F64(from) <= sample.position < F64(to))
+  expect drawing.portion(steps, from, to, slice.size) == slice
+  if slice.size > 0 {
+    expect drawing.portion(steps, from, to, slice.size - 1) fails :too_many_samples(_)
+  }
 }
